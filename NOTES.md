@@ -1,0 +1,19 @@
+# Notes
+
+## Open questions about the spec
+1. **Does a full cage seal itself?** The summary says that the service "seals full cages", but the text names only a supervisor and the departure time. Here a full cage stays open until one of those seals it, so that a missorted parcel can still come out.
+2. **May a parcel come back?** A parcel that left in a sealed cage may return undelivered. It can't leave that cage or be in a second one, so its barcode is refused for good, and it needs a new label.
+3. **What is the departure time?** Here each route has one, which is the same local time every day. When it comes, all of the route's open cages are sealed.
+4. **May a parcel fill a gap in an older cage?** The spec opens a new cage when the *current* one would go over a cap, so here it doesn't. The current cage is the route's newest open one.
+
+## Rules that must always hold
+1. A parcel is never in two cages at once.
+2. No parcel is ever added to or removed from a sealed cage, and its manifest never changes.
+3. A cage never holds more grams or more parcels than its caps.
+4. A manifest's totals are the sum of the weights and the count of the parcels in its cage.
+5. A parcel that was accepted is in the cage that the sorter was told, at the weight that was scanned, until somebody moves it or takes it out.
+6. A scan opens a new cage only when the route has no open cage, or the parcel would put the current one over a cap.
+7. Nobody gets in without signing in, and a scanner can't seal a cage or change a route.
+
+## Other rules
+- A cage keeps the caps that it was opened with. A route's new caps are for the cages that it opens afterward.
