@@ -1,0 +1,35 @@
+// Who is calling, and the tables that a statement may name. The depot's people all work on the same
+// cages, so no row has an owner.
+
+import sql
+import server/auth
+import server/http { SignedIn }
+import server/members_sql
+import server/row_ids
+import server/tables
+
+// ## Callers
+
+pub const accounts = members_sql.Accounts {}
+
+// Anyone who has logged in with a password.
+pub type Supervisor = SignedIn<Text>
+
+pub fn sign_in(request: http.SignInRequest) -> auth.SignIn<Text> {
+  members_sql.identify_caller(request, accounts)
+}
+
+// ## Tables
+
+pub type Routes {}
+
+Routes is tables.Shared {
+  name = "route"
+  fixed = ["code"]
+}
+
+pub Routes is row_ids.Table {
+  fn column() -> row_ids.Column { Routes.whole().ids_in("code") }
+}
+
+pub fn routes() -> sql.Writable<Routes, sql.Everyone> { Routes.rows() }

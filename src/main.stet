@@ -1,0 +1,50 @@
+// Parcel Cage Closer puts scanned parcels in their routes' cages, and seals cages into manifests.
+// Any number of copies can share the database. NOTES.md lists the rules that must always hold.
+
+import cores
+import settings
+import system
+import server/account
+import server/config
+import server/db { Db }
+import server/http
+import server/members
+import server/session
+import server/session_sql
+import ./access
+import ./accounts
+import ./database
+import ./routes
+
+fn add_routes(edit router: http.Router<Text>) {
+  accounts.add_routes(edit router)
+  routes.add_routes(edit router)
+  router.health("/healthz", () => true)
+}
+
+fn main() {
+  system.private_file_modes()
+  host = settings.host("HOST") else "127.0.0.1"
+  port = settings.port("PORT") else 8080
+  http_config = http.Config { max_body: 65_536 }
+
+  // Check the settings first, since a migration can't be undone.
+  http_config.validate(host)
+
+  // A route's scanners all write to one cage, so they queue for a lock instead of conflicting and
+  // trying again, as serializable transactions would.
+  var opened = db.open_from_settings(db.all_read_committed())
+  opened.migrate<database.Migrations>()
+
+  account.reserve_hash_memory()
+  session.bearer_only()
+  with Db = opened {
+    members.add_admin_from_env("ADMIN_NAME", "ADMIN_PASSWORD", access.accounts)
+  }
+
+  cores.each(config.core_count(port), _ => {
+    with Db = opened, session.Sessions = session_sql.in_db() {
+      http.serve(host, port, http_config, access.sign_in, http.json_errors, add_routes)
+    }
+  })
+}

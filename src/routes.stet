@@ -1,0 +1,35 @@
+// Delivery routes, each with the caps for its cages.
+import json { Json }
+import sql { Row }
+import server/db { Tx }
+import server/http
+import server/row
+import server/row_ids { Id }
+import server/verbs { Verbs }
+import ./access { Routes, Supervisor }
+
+pub fn add_routes(edit router: http.Router<Text>) { router.change("PUT /routes/:code", put_route) }
+
+// A code goes in paths and file names as it is.
+pub type RouteCode = Text
+  where 1 <= it.size <= 32 and it.bytes.all(is_code_byte),
+    "must be 1 to 32 letters, digits, hyphens and underscores"
+
+fn is_code_byte(byte: u8) -> Bool { byte.is_letter() or byte.is_digit() or byte is '-' | '_' }
+
+type Grams = Int where 1 <= it <= 1_000_000_000
+type ParcelCap = Int where 1 <= it <= 2_000
+
+data Settings is Json { max_grams: Grams, max_parcels: ParcelCap }
+
+pub data Route is Json, Row { code: Id<Routes>, max_grams: Grams, max_parcels: ParcelCap }
+
+fn put_route(_: Supervisor, edit tx: Tx, code: RouteCode, new: Settings) -> Route {
+  row.required(tx.execute_one<Route>("""
+    insert into {access.routes()} (code, max_grams, max_parcels)
+    values ({code}, {new.max_grams}, {new.max_parcels})
+    on conflict (code) do update
+    set max_grams = excluded.max_grams, max_parcels = excluded.max_parcels
+    returning *
+    """))
+}
