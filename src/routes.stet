@@ -7,6 +7,7 @@ import server/row
 import server/row_ids { Id }
 import server/verbs { Verbs }
 import ./access { Routes, Supervisor }
+import ./cages { Grams, ParcelCap }
 
 pub fn add_routes(edit router: http.Router<Text>) { router.change("PUT /routes/:code", put_route) }
 
@@ -16,9 +17,6 @@ pub type RouteCode = Text
     "must be 1 to 32 letters, digits, hyphens and underscores"
 
 fn is_code_byte(byte: u8) -> Bool { byte.is_letter() or byte.is_digit() or byte is '-' | '_' }
-
-type Grams = Int where 1 <= it <= 1_000_000_000
-type ParcelCap = Int where 1 <= it <= 2_000
 
 data Settings is Json { max_grams: Grams, max_parcels: ParcelCap }
 

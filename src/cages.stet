@@ -1,0 +1,100 @@
+// Cages as plain values, and what may be done to them. Nothing here knows of HTTP or of statements.
+import maps
+import sql { Row }
+
+// The upper limits are far beyond any real cage. All of a cage's parcels are loaded for each scan.
+pub type Grams = Int where 1 <= it <= 1_000_000_000
+pub type ParcelCap = Int where 1 <= it <= 2_000
+
+pub data Caps is Row { max_grams: Grams, max_parcels: ParcelCap }
+pub data Cage is Row { caps: Caps }
+pub data Parcel is Row { grams: Grams }
+
+// A cage and its parcels, by barcode. If it has no cage, its number hasn't been used yet.
+pub data Load { cage: Cage? = none, parcels: Map<Text, Parcel> = Map() }
+
+// The cages that one change can touch.
+pub data Cages {
+  current: Load = Load {},  // The one that the route is filling, if any.
+  next: Load = Load {},     // The route's next number, for a cage that has to be opened.
+}
+
+pub type Placed = in_current | in_new_cage
+pub type Refusal = already_caged | too_heavy
+
+// ## Rules
+
+pub fn Load.total_grams(self) -> i128 { maps.sum(@parcels, parcel => parcel.grams) }
+
+pub fn Load.is_valid(self) -> Bool {
+  cage = @cage else return @parcels.is_empty()
+  @total_grams() <= cage.caps.max_grams and @parcels.size <= cage.caps.max_parcels
+}
+
+fn Cages.holds(self, barcode: Str) -> Bool {
+  @current.parcels.has(barcode) or @next.parcels.has(barcode)
+}
+
+fn Load.has_room_for(self, parcel: Parcel) -> Bool {
+  cage = @cage else return false
+  parcel.grams <= cage.caps.max_grams - @total_grams() and @parcels.size < cage.caps.max_parcels
+}
+
+// ## Terms for the claims
+// These are written apart from the code, so that one slip can't change both.
+
+spec fn weight_of(load: Load) -> Int { maps.sum(load.parcels, parcel => parcel.grams) }
+
+spec fn could_take(load: Load, parcel: Parcel) -> Bool {
+  load.cage is some(cage)
+    and weight_of(load) + parcel.grams <= cage.caps.max_grams
+    and load.parcels.size + 1 <= cage.caps.max_parcels
+}
+
+// Whether `larger` has the parcels of `smaller`, and this one too.
+spec fn is_added(smaller: Load, larger: Load, barcode: Str, parcel: Parcel) -> Bool {
+  not smaller.parcels.has(barcode)
+    and larger.parcels.get(barcode) == some(parcel)
+    and every other: Text {
+      other == barcode or larger.parcels.get(other) == smaller.parcels.get(other)
+    }
+}
+
+// ## Changes
+
+// Puts a parcel in the current cage, or else in a new one that has the route's caps.
+pub fn Cages.place(edit self, barcode: Str, parcel: Parcel, caps: Caps) -> Placed {
+  require @next.cage is none and @next.parcels.is_empty()
+
+  // The parcel is added to the cage that the result names, and nothing else changes.
+  claim if succeeds and result is :in_current {
+    is_added(old @current, @current, barcode, parcel)
+      and @current.cage == old @current.cage
+      and @next == old @next
+  }
+
+  claim if succeeds and result is :in_new_cage {
+    is_added(old @next, @next, barcode, parcel)
+      and @next.cage == Cage { caps }
+      and @current == old @current
+  }
+
+  // No cage is opened while the current one could take the parcel.
+  claim if succeeds { (result is :in_current) == could_take(old @current, parcel) }
+
+  // A new parcel is refused only if neither the current cage nor an empty one could take it.
+  claim if not (old @current.parcels).has(barcode) {
+    succeeds == (could_take(old @current, parcel) or parcel.grams <= caps.max_grams)
+  }
+
+  if @holds(barcode) { fail Refusal.already_caged }
+  if @current.has_room_for(parcel) {
+    @current.parcels[barcode] = parcel
+    return :in_current
+  }
+
+  if parcel.grams > caps.max_grams { fail Refusal.too_heavy }
+  @next.cage = Cage { caps }
+  @next.parcels[barcode] = parcel
+  :in_new_cage
+}

@@ -1,0 +1,38 @@
+const caps = Caps { max_grams: 1_000, max_parcels: 3 }
+
+// An open cage whose parcels are called p0, p1 and so on.
+fn load_of(weights: [Grams]) -> Load {
+  var load = Load { cage: Cage { caps } }
+  for index, grams in weights { load.parcels["p{index}"] = Parcel { grams } }
+  load
+}
+
+fn place_beside(weights: [Grams], grams: Grams) -> Placed {
+  var cages = Cages { current: load_of(weights) }
+  cages.place("new", Parcel { grams }, caps)
+}
+
+test "a cage fills exactly to its weight cap" {
+  expect place_beside([600], 400) == :in_current
+  expect place_beside([600], 401) == :in_new_cage
+}
+
+test "a cage fills exactly to its count cap" {
+  expect place_beside([1, 1], 1) == :in_current
+  expect place_beside([1, 1, 1], 1) == :in_new_cage
+}
+
+test "a route's first parcel opens a cage" {
+  var cages = Cages {}
+  expect cages.place("p0", Parcel { grams: 1_000 }, caps) == :in_new_cage
+  expect cages == Cages { next: load_of([1_000]) }
+}
+
+test "a parcel that no cage could take is refused" {
+  expect place_beside([], 1_001) fails Refusal.too_heavy
+}
+
+test "a parcel isn't placed twice" {
+  var cages = Cages { current: load_of([1, 1, 1]) }
+  expect cages.place("p0", Parcel { grams: 1 }, caps) fails Refusal.already_caged
+}
