@@ -33,3 +33,19 @@ pub Routes is row_ids.Table {
 }
 
 pub fn routes() -> sql.Writable<Routes, sql.Everyone> { Routes.rows() }
+
+// A statement can only read cages and parcels. They're written by `depot.update`.
+
+pub type Cages {}
+Cages is tables.Shared { name = "cage" }
+
+pub fn cages() -> sql.Rows<Cages> { Cages.rows().read_only() }
+
+pub type Parcels {}
+Parcels is tables.Shared { name = "parcel" }
+
+pub Parcels is row_ids.Table {
+  fn column() -> row_ids.Column { Parcels.whole().ids_in("barcode") }
+}
+
+pub fn parcels() -> sql.Rows<Parcels> { Parcels.rows().read_only() }

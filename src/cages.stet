@@ -43,7 +43,7 @@ fn Load.has_room_for(self, parcel: Parcel) -> Bool {
 // ## Terms for the claims
 // These are written apart from the code, so that one slip can't change both.
 
-spec fn weight_of(load: Load) -> Int { maps.sum(load.parcels, parcel => parcel.grams) }
+pub spec fn weight_of(load: Load) -> Int { maps.sum(load.parcels, parcel => parcel.grams) }
 
 spec fn could_take(load: Load, parcel: Parcel) -> Bool {
   load.cage is some(cage)

@@ -1,5 +1,6 @@
 // The tables.
 import server/db
+import server/db_group
 import server/idempotency_sql
 import server/members_sql
 import server/session_sql
@@ -22,6 +23,26 @@ pub Migrations is db.Schema {
           code text primary key,
           max_grams bigint not null check (max_grams > 0),
           max_parcels bigint not null check (max_parcels > 0))
+        """,
+    ),
+    db_group.create_table,
+    // A parcel has one row, which names one cage. So it can't be in two, whoever writes it.
+    db.step(
+      "create_cage_and_parcel",
+      """
+        create table cage (
+          route text not null references route,
+          number bigint not null check (number > 0),
+          max_grams bigint not null,
+          max_parcels bigint not null,
+          primary key (route, number));
+        create table parcel (
+          barcode text primary key,
+          route text not null,
+          cage bigint not null,
+          grams bigint not null check (grams > 0),
+          foreign key (route, cage) references cage);
+        create index parcel_by_cage on parcel (route, cage, barcode)
         """,
     ),
   ]

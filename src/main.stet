@@ -14,11 +14,13 @@ import server/session_sql
 import ./access
 import ./accounts
 import ./database
+import ./parcels
 import ./routes
 
 fn add_routes(edit router: http.Router<Text>) {
   accounts.add_routes(edit router)
   routes.add_routes(edit router)
+  parcels.add_routes(edit router)
   router.health("/healthz", () => true)
 }
 

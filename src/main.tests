@@ -1,6 +1,7 @@
 // These tests run the real server beside an empty database, on a simulated network and clock.
 import json
 import keys { FakeKeys }
+import tasks
 import server/db { Schema }
 import server/scenarios { Reply, TestClient, anonymous, as_user }
 import server/test_db
@@ -30,6 +31,30 @@ fn put_route(client: TestClient, code: Str, max_grams: Int = 1_000, max_parcels:
   client.put("/routes/{code}", body.finish())
 }
 
+// The route "north" has caps of 1,000 grams and 3 parcels, and so does "south".
+fn with_depot(scene: fn(TestClient)) {
+  with_server(() => {
+    admin = log_in("admin")
+    for code in ["north", "south"] { expect put_route(admin, code).status() == 200 }
+    scene(admin)
+  })
+}
+
+fn scan(client: TestClient, barcode: Str, grams: Int, route: Str = "north") -> Reply {
+  body = json.object().put("barcode", barcode).put("grams", grams).put("route", route)
+  client.post("/scans", body.finish())
+}
+
+fn look_up(client: TestClient, barcode: Str) -> Reply {
+  client.get("/parcels?barcode={barcode.percent_encode()}")
+}
+
+// Describes a reply about a parcel, as in "north 2" or "409 already_caged".
+fn outcome(reply: Reply) -> Text {
+  if reply.status() != 200 { return "{reply.status()} {reply.text_at("code")}" }
+  "{reply.text_at("route")} {reply.int_at("cage")}"
+}
+
 // ## Routes
 
 test "only someone who has logged in sets up a route" {
@@ -50,5 +75,72 @@ test "a route needs a plain code, and caps that are in range" {
     expect put_route(admin, "north", max_grams: 0).status() == 400
     expect put_route(admin, "north", max_parcels: 0).status() == 400
     expect put_route(admin, "north", max_parcels: 2_001).status() == 400
+  })
+}
+
+// ## Scans
+
+test "scans fill a cage to either cap, and then open the next" {
+  with_depot(admin => {
+    expect scan(admin, "a", 600).json_at("is_new_cage") == "true"
+    expect scan(admin, "b", 400).json_at("is_new_cage") == "false"
+    for barcode in ["c", "d", "e"] { expect outcome(scan(admin, barcode, 1)) == "north 2" }
+    expect outcome(scan(admin, "f", 1)) == "north 3"
+    expect outcome(scan(admin, "g", 1, "south")) == "south 1"
+    expect outcome(look_up(admin, "b")) == "north 1"
+  })
+}
+
+test "a repeated scan gets the same cage, and one that disagrees is refused" {
+  with_depot(admin => {
+    _ = scan(admin, "a", 900)
+    _ = scan(admin, "b", 900)
+    expect outcome(scan(admin, "a", 900)) == "north 1"
+    expect outcome(scan(admin, "a", 899)) == "409 already_caged"
+    expect outcome(scan(admin, "a", 900, "south")) == "409 already_caged"
+  })
+}
+
+test "a scan that can't be placed saves nothing" {
+  with_depot(admin => {
+    expect outcome(scan(admin, "a", 1_001)) == "422 too_heavy"
+    expect outcome(scan(admin, "a", 1, "west")) == "404 unknown_route"
+    for grams in [0, -1, Int.max_value()] { expect scan(admin, "a", grams).status() == 400 }
+    for barcode in ["", "a\r", " a"] { expect scan(admin, barcode, 1).status() == 400 }
+    expect look_up(admin, "a").status() == 404
+    expect test_db.rows("select number from cage").is_empty()
+  })
+}
+
+test "a barcode may have any punctuation" {
+  with_depot(admin => {
+    barcode = `(00)1/..%&+'"\,{}`
+    expect outcome(scan(admin, barcode, 1)) == "north 1"
+    expect look_up(admin, barcode).text_at("barcode") == barcode
+  })
+}
+
+test "a cage keeps the caps that it was opened with" {
+  with_depot(admin => {
+    _ = scan(admin, "a", 500)
+    _ = put_route(admin, "north", max_grams: 100)
+    expect outcome(scan(admin, "b", 500)) == "north 1"
+    expect outcome(scan(admin, "c", 101)) == "422 too_heavy"
+    expect outcome(scan(admin, "c", 100)) == "north 2"
+  })
+}
+
+test "scans at the same time fill each cage before opening another" {
+  with_depot(admin => {
+    numbers = tasks.map_index(8, i => scan(admin, "p{i}", 300).int_at("cage"))
+    expect numbers.sorted() == [1, 1, 1, 2, 2, 2, 3, 3]
+  })
+}
+
+test "a parcel that's scanned for two routes at once goes in one cage" {
+  with_depot(admin => {
+    codes = ["north", "south"]
+    outcomes = tasks.map_index(2, i => outcome(scan(admin, "a", 1, codes[i])))
+    expect outcomes.sorted() == ["409 already_caged", outcome(look_up(admin, "a"))]
   })
 }

@@ -1,4 +1,5 @@
 // Delivery routes, each with the caps for its cages.
+import error
 import json { Json }
 import sql { Row }
 import server/db { Tx }
@@ -7,7 +8,7 @@ import server/row
 import server/row_ids { Id }
 import server/verbs { Verbs }
 import ./access { Routes, Supervisor }
-import ./cages { Grams, ParcelCap }
+import ./cages { Caps, Grams, ParcelCap }
 
 pub fn add_routes(edit router: http.Router<Text>) { router.change("PUT /routes/:code", put_route) }
 
@@ -20,7 +21,17 @@ fn is_code_byte(byte: u8) -> Bool { byte.is_letter() or byte.is_digit() or byte 
 
 data Settings is Json { max_grams: Grams, max_parcels: ParcelCap }
 
-pub data Route is Json, Row { code: Id<Routes>, max_grams: Grams, max_parcels: ParcelCap }
+pub data Route is Json { code: Id<Routes>, max_grams: Grams, max_parcels: ParcelCap }
+Route is Row { keyed_by = ["code"] }
+
+pub fn Route.caps(self) -> Caps { Caps { max_grams: @max_grams, max_parcels: @max_parcels } }
+
+// Makes changes to the route's cages take turns, so that the cage which one of them finds to be
+// current still is when it commits.
+pub fn lock(edit tx: Tx, code: Str) -> Route {
+  tx.find_for_update<Route>(access.routes(), code)
+    else fail error.new(404, "There's no such route.", code: "unknown_route")
+}
 
 fn put_route(_: Supervisor, edit tx: Tx, code: RouteCode, new: Settings) -> Route {
   row.required(tx.execute_one<Route>("""

@@ -1,0 +1,90 @@
+// Every write to a cage or a parcel goes through `update`, so the rules that it claims are proved
+// for every change in the program, including those that are added later.
+import error
+import server/db { Tx }
+import server/db_group
+import ./cages { Cages, Load, Refusal }
+
+// Each route numbers its cages from 1.
+pub data CageId { route: Text, number: Int }
+
+// Which cage to load into each field of a `Cages`.
+pub data Chosen { current: CageId? = none, next: CageId? = none }
+
+// Locks the chosen cages, loads them with their parcels, and saves what `change` does to them.
+pub fn update<T: Owned>(
+  edit tx: Tx,
+  chosen: Chosen,
+  change: pure fn(edit Cages) -> T fails Refusal,
+) -> T {
+  (outcome, _) = db_group.update_several(
+    edit tx,
+    Cages {},
+    (loaded, groups) => {
+      add_group(edit groups, chosen.current, edit loaded.current)
+      add_group(edit groups, chosen.next, edit loaded.next)
+    },
+    loaded => keep_rules(edit loaded, change),
+  ) catch Refusal(refusal) {
+    fail error_for(refusal)
+  }
+
+  outcome
+}
+
+fn add_group(edit groups: db_group.Groups, chosen: CageId?, edit load: Load) {
+  id = chosen else return
+  groups.add(db_group.key([id.route, "{id.number}"]), edit load, declare_tables, Load.is_valid)
+}
+
+fn declare_tables(edit load: Load, edit tables: db_group.Tables) {
+  tables.lock_by(["route"])
+  tables.row("cage (route, number)", edit load.cage)
+  tables.rows_by_text("parcel (route, cage, barcode)", edit load.parcels)
+}
+
+pub fn error_for(refusal: Refusal) -> error.Error {
+  match refusal {
+    :already_caged => error.conflict("That parcel is already in a cage.", code: "already_caged")
+    :too_heavy => error.new(422, "That parcel is over the route's weight cap.", code: "too_heavy")
+  }
+}
+
+// ## The rules
+
+fn keep_rules<T: Owned>(edit loaded: Cages, change: pure fn(edit Cages) -> T fails Refusal) -> T {
+  claim if succeeds { keeps_caps(old loaded.current, loaded.current) }
+  claim if succeeds { keeps_caps(old loaded.next, loaded.next) }
+
+  // The table's primary key extends this to the cages that aren't loaded.
+  claim every barcode: Text {
+    if succeeds and places_of(old loaded, barcode) <= 1 { places_of(loaded, barcode) <= 1 }
+  }
+
+  // A new field won't compile until it's listed here. Give it the claims above.
+  Cages { current: _, next: _ } = loaded
+  change(edit loaded)
+}
+
+spec fn is_within_caps(load: Load) -> Bool {
+  cage = load.cage else return load.parcels.is_empty()
+  cages.weight_of(load) <= cage.caps.max_grams and load.parcels.size <= cage.caps.max_parcels
+}
+
+// A cage stays within its caps, and doesn't do so by raising them.
+spec fn keeps_caps(was: Load, now: Load) -> Bool {
+  (not is_within_caps(was) or is_within_caps(now))
+    and (if was.cage is some(cage) {
+      now.cage is some(same) and same.caps == cage.caps
+    } else {
+      true
+    })
+}
+
+spec fn places_of(loaded: Cages, barcode: Str) -> Int {
+  count_in(loaded.current, barcode) + count_in(loaded.next, barcode)
+}
+
+spec fn count_in(load: Load, barcode: Str) -> Int {
+  if load.parcels.has(barcode) { 1 } else { 0 }
+}

@@ -1,0 +1,88 @@
+// What a sorter does with a parcel. A barcode may have any punctuation, so it's never in a path.
+import error
+import json { Json }
+import sql { Row }
+import server/db { Tx }
+import server/http { Response }
+import server/row
+import server/row_ids { Id }
+import server/verbs { Verbs }
+import ./access { Parcels, Routes, Supervisor }
+import ./cages { Grams, Parcel, Placed }
+import ./depot { CageId, Chosen }
+import ./routes { RouteCode }
+
+pub fn add_routes(edit router: http.Router<Text>) {
+  router.query("GET /parcels", find_parcel)
+  router.change("POST /scans", scan)
+}
+
+// With white space, as when a scanner adds a line ending, one label could pass for two parcels.
+type Barcode = Text
+  where 1 <= it.size <= 200 and it.bytes.all(byte => byte is '!'..='~'),
+    "must be 1 to 200 ASCII characters, with no white space"
+
+// Where a parcel is.
+data Placement is Json, Row { barcode: Id<Parcels>, grams: Grams, route: Id<Routes>, cage: Int }
+
+fn placement_of(edit tx: Tx, barcode: Barcode) -> Placement? {
+  tx.one<Placement>("select * from {access.parcels()} where barcode = {barcode}")
+}
+
+// Makes requests about one parcel take turns, even if it has no row yet. Call it before locking any
+// route, so that no two requests wait for each other.
+fn lock_parcel(edit tx: Tx, barcode: Barcode) -> Placement? {
+  tx.execute("select pg_advisory_xact_lock(hashtextextended(current_schema() || {barcode}, 0))")
+  placement_of(edit tx, barcode)
+}
+
+// Returns the route's newest cage, and the number after it. The route has to be locked.
+fn cages_to_fill(edit tx: Tx, route: RouteCode) -> Chosen {
+  newest = row.required(
+    tx.one<Int>("select coalesce(max(number), 0) from {access.cages()} where route = {route}")
+  )
+
+  Chosen {
+    current: if newest > 0 { CageId { route, number: newest } } else { none },
+    next: CageId { route, number: newest + 1 },
+  }
+}
+
+data Wanted is http.Query { barcode: Barcode }
+
+fn find_parcel(_: Supervisor, edit tx: Tx, wanted: Wanted) -> Placement {
+  error.found(placement_of(edit tx, wanted.barcode))
+}
+
+// A sorter's answer. `is_new_cage` tells them to fetch an empty one.
+data Directions is Json {
+  barcode: Id<Parcels>,
+  grams: Grams,
+  route: Id<Routes>,
+  cage: Int,
+  is_new_cage: Bool,
+}
+
+fn directions_to(placement: Placement, is_new_cage: Bool) -> Directions {
+  Placement { barcode, grams, route, cage } = placement
+  Directions { barcode, grams, route, cage, is_new_cage }
+}
+
+data Scan is Json { barcode: Barcode, grams: Grams, route: RouteCode }
+
+fn scan(_: Supervisor, edit tx: Tx, new: Scan) -> Directions {
+  earlier = lock_parcel(edit tx, new.barcode)
+  route = routes.lock(edit tx, new.route)
+  if earlier is some(placement) {
+    // Sorters scan twice, and scanners send again when a reply is lost.
+    is_repeat = placement.route.value == new.route and placement.grams == new.grams
+    if not is_repeat { fail depot.error_for(:already_caged) }
+    return directions_to(placement, is_new_cage: false)
+  }
+
+  placed = depot.update(edit tx, cages_to_fill(edit tx, new.route), loaded => {
+    loaded.place(new.barcode, Parcel { grams: new.grams }, route.caps())
+  })
+
+  directions_to(row.required(placement_of(edit tx, new.barcode)), placed is :in_new_cage)
+}
