@@ -34,7 +34,7 @@ pub Routes is row_ids.Table {
 
 pub fn routes() -> sql.Writable<Routes, sql.Everyone> { Routes.rows() }
 
-// A statement can only read cages and parcels. They're written by `depot.update`.
+// A statement can only read cages, parcels and manifests. They're written by `depot.update`.
 
 pub type Cages {}
 Cages is tables.Shared { name = "cage" }
@@ -49,3 +49,8 @@ pub Parcels is row_ids.Table {
 }
 
 pub fn parcels() -> sql.Rows<Parcels> { Parcels.rows().read_only() }
+
+pub type Manifests {}
+Manifests is tables.Shared { name = "manifest" }
+
+pub fn manifests() -> sql.Rows<Manifests> { Manifests.rows().read_only() }

@@ -1,4 +1,5 @@
 // Cages as plain values, and what may be done to them. Nothing here knows of HTTP or of statements.
+import json { Json }
 import maps
 import sql { Row }
 
@@ -7,37 +8,55 @@ pub type Grams = Int where 1 <= it <= 1_000_000_000
 pub type ParcelCap = Int where 1 <= it <= 2_000
 
 pub data Caps is Row { max_grams: Grams, max_parcels: ParcelCap }
-pub data Cage is Row { caps: Caps }
+pub data Cage is Row { caps: Caps, is_sealed: Bool = false }
 pub data Parcel is Row { grams: Grams }
 
+pub type Sealer = supervisor
+pub Sealer is Json, Row
+
+pub data Manifest is Row {
+  total_grams: Int,
+  parcel_count: Int,
+  sealed_at: Moment,
+  sealed_by: Sealer,
+}
+
 // A cage and its parcels, by barcode. If it has no cage, its number hasn't been used yet.
-pub data Load { cage: Cage? = none, parcels: Map<Text, Parcel> = Map() }
+pub data Load { cage: Cage? = none, parcels: Map<Text, Parcel> = Map(), manifest: Manifest? = none }
 
 // The cages that one change can touch.
 pub data Cages {
+  named: Load = Load {},    // The one that's being sealed.
   current: Load = Load {},  // The one that the route is filling, if any.
   next: Load = Load {},     // The route's next number, for a cage that has to be opened.
 }
 
 pub type Placed = in_current | in_new_cage
-pub type Refusal = already_caged | too_heavy
+pub type Refusal = already_caged | too_heavy | sealed | unknown_cage
 
 // ## Rules
 
-pub fn Load.total_grams(self) -> i128 { maps.sum(@parcels, parcel => parcel.grams) }
+fn Load.total_grams(self) -> i128 { maps.sum(@parcels, parcel => parcel.grams) }
 
 pub fn Load.is_valid(self) -> Bool {
-  cage = @cage else return @parcels.is_empty()
-  @total_grams() <= cage.caps.max_grams and @parcels.size <= cage.caps.max_parcels
+  cage = @cage else return @is_unused()
+  is_within_caps = @total_grams() <= cage.caps.max_grams and @parcels.size <= cage.caps.max_parcels
+  manifest = @manifest else return is_within_caps and not cage.is_sealed
+  adds_up = manifest.total_grams == @total_grams() and manifest.parcel_count == @parcels.size
+  is_within_caps and cage.is_sealed and adds_up
 }
 
+fn Load.is_unused(self) -> Bool { @cage is none and @parcels.is_empty() and @manifest is none }
+
 fn Cages.holds(self, barcode: Str) -> Bool {
-  @current.parcels.has(barcode) or @next.parcels.has(barcode)
+  @named.parcels.has(barcode) or @current.parcels.has(barcode) or @next.parcels.has(barcode)
 }
 
 fn Load.has_room_for(self, parcel: Parcel) -> Bool {
   cage = @cage else return false
-  parcel.grams <= cage.caps.max_grams - @total_grams() and @parcels.size < cage.caps.max_parcels
+  not cage.is_sealed
+    and parcel.grams <= cage.caps.max_grams - @total_grams()
+    and @parcels.size < cage.caps.max_parcels
 }
 
 // ## Terms for the claims
@@ -47,6 +66,7 @@ pub spec fn weight_of(load: Load) -> Int { maps.sum(load.parcels, parcel => parc
 
 spec fn could_take(load: Load, parcel: Parcel) -> Bool {
   load.cage is some(cage)
+    and not cage.is_sealed
     and weight_of(load) + parcel.grams <= cage.caps.max_grams
     and load.parcels.size + 1 <= cage.caps.max_parcels
 }
@@ -64,9 +84,10 @@ spec fn is_added(smaller: Load, larger: Load, barcode: Str, parcel: Parcel) -> B
 
 // Puts a parcel in the current cage, or else in a new one that has the route's caps.
 pub fn Cages.place(edit self, barcode: Str, parcel: Parcel, caps: Caps) -> Placed {
-  require @next.cage is none and @next.parcels.is_empty()
+  require @next.is_unused()
 
   // The parcel is added to the cage that the result names, and nothing else changes.
+  claim @named == old @named
   claim if succeeds and result is :in_current {
     is_added(old @current, @current, barcode, parcel)
       and @current.cage == old @current.cage
@@ -83,7 +104,7 @@ pub fn Cages.place(edit self, barcode: Str, parcel: Parcel, caps: Caps) -> Place
   claim if succeeds { (result is :in_current) == could_take(old @current, parcel) }
 
   // A new parcel is refused only if neither the current cage nor an empty one could take it.
-  claim if not (old @current.parcels).has(barcode) {
+  claim if not (old @named.parcels).has(barcode) and not (old @current.parcels).has(barcode) {
     succeeds == (could_take(old @current, parcel) or parcel.grams <= caps.max_grams)
   }
 
@@ -97,4 +118,21 @@ pub fn Cages.place(edit self, barcode: Str, parcel: Parcel, caps: Caps) -> Place
   @next.cage = Cage { caps }
   @next.parcels[barcode] = parcel
   :in_new_cage
+}
+
+// Gives the cage its manifest. One that's already sealed keeps the manifest that it has.
+pub fn Load.seal(edit self, now: Moment, sealer: Sealer) {
+  claim succeeds == (old @cage is not none)
+  claim if succeeds { @cage is some(cage) and cage.is_sealed }
+  claim @parcels == old @parcels
+
+  edit cage = @cage else fail Refusal.unknown_cage
+  if cage.is_sealed { return }
+  cage.is_sealed = true
+  @manifest = Manifest {
+    total_grams: Int(@total_grams()),
+    parcel_count: @parcels.size,
+    sealed_at: now,
+    sealed_by: sealer,
+  }
 }

@@ -36,3 +36,16 @@ test "a parcel isn't placed twice" {
   var cages = Cages { current: load_of([1, 1, 1]) }
   expect cages.place("p0", Parcel { grams: 1 }, caps) fails Refusal.already_caged
 }
+
+test "a sealed cage takes no more, and keeps its first manifest" {
+  var cages = Cages { current: load_of([200, 300]) }
+  cages.current.seal(Moment.epoch(), :supervisor)
+  cages.current.seal(Moment.epoch() + 1h, :supervisor)
+  expect cages.place("new", Parcel { grams: 1 }, caps) == :in_new_cage
+  expect cages.current.manifest == Manifest {
+    total_grams: 500,
+    parcel_count: 2,
+    sealed_at: Moment.epoch(),
+    sealed_by: :supervisor,
+  }
+}

@@ -45,5 +45,21 @@ pub Migrations is db.Schema {
         create index parcel_by_cage on parcel (route, cage, barcode)
         """,
     ),
+    db.step(
+      "create_manifest",
+      """
+        alter table cage add is_sealed boolean not null default false;
+        create index open_cage on cage (route, number) where not is_sealed;
+        create table manifest (
+          route text not null,
+          cage bigint not null,
+          total_grams bigint not null,
+          parcel_count bigint not null,
+          sealed_at timestamptz not null,
+          sealed_by text not null,
+          primary key (route, cage),
+          foreign key (route, cage) references cage)
+        """,
+    ),
   ]
 }

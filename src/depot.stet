@@ -9,7 +9,7 @@ import ./cages { Cages, Load, Refusal }
 pub data CageId { route: Text, number: Int }
 
 // Which cage to load into each field of a `Cages`.
-pub data Chosen { current: CageId? = none, next: CageId? = none }
+pub data Chosen { named: CageId? = none, current: CageId? = none, next: CageId? = none }
 
 // Locks the chosen cages, loads them with their parcels, and saves what `change` does to them.
 pub fn update<T: Owned>(
@@ -21,6 +21,7 @@ pub fn update<T: Owned>(
     edit tx,
     Cages {},
     (loaded, groups) => {
+      add_group(edit groups, chosen.named, edit loaded.named)
       add_group(edit groups, chosen.current, edit loaded.current)
       add_group(edit groups, chosen.next, edit loaded.next)
     },
@@ -41,20 +42,24 @@ fn declare_tables(edit load: Load, edit tables: db_group.Tables) {
   tables.lock_by(["route"])
   tables.row("cage (route, number)", edit load.cage)
   tables.rows_by_text("parcel (route, cage, barcode)", edit load.parcels)
+  tables.row("manifest (route, cage)", edit load.manifest)
 }
 
 pub fn error_for(refusal: Refusal) -> error.Error {
   match refusal {
     :already_caged => error.conflict("That parcel is already in a cage.", code: "already_caged")
     :too_heavy => error.new(422, "That parcel is over the route's weight cap.", code: "too_heavy")
+    :sealed => error.conflict("That parcel is in a sealed cage.", code: "sealed")
+    :unknown_cage => error.new(404, "There's no such cage.", code: "unknown_cage")
   }
 }
 
 // ## The rules
 
 fn keep_rules<T: Owned>(edit loaded: Cages, change: pure fn(edit Cages) -> T fails Refusal) -> T {
-  claim if succeeds { keeps_caps(old loaded.current, loaded.current) }
-  claim if succeeds { keeps_caps(old loaded.next, loaded.next) }
+  claim if succeeds { keeps_cage_rules(old loaded.named, loaded.named) }
+  claim if succeeds { keeps_cage_rules(old loaded.current, loaded.current) }
+  claim if succeeds { keeps_cage_rules(old loaded.next, loaded.next) }
 
   // The table's primary key extends this to the cages that aren't loaded.
   claim every barcode: Text {
@@ -62,8 +67,25 @@ fn keep_rules<T: Owned>(edit loaded: Cages, change: pure fn(edit Cages) -> T fai
   }
 
   // A new field won't compile until it's listed here. Give it the claims above.
-  Cages { current: _, next: _ } = loaded
+  Cages { named: _, current: _, next: _ } = loaded
   change(edit loaded)
+}
+
+spec fn keeps_cage_rules(was: Load, now: Load) -> Bool {
+  keeps_caps(was, now) and keeps_seal(was, now) and (not adds_up(was) or adds_up(now))
+}
+
+spec fn is_sealed(load: Load) -> Bool { load.cage is some(cage) and cage.is_sealed }
+
+// A sealed cage's parcels and manifest are final.
+spec fn keeps_seal(was: Load, now: Load) -> Bool { not is_sealed(was) or now == was }
+
+// A sealed cage has a manifest with the right totals, and an open one has none.
+spec fn adds_up(load: Load) -> Bool {
+  manifest = load.manifest else return not is_sealed(load)
+  is_sealed(load)
+    and manifest.total_grams == cages.weight_of(load)
+    and manifest.parcel_count == load.parcels.size
 }
 
 spec fn is_within_caps(load: Load) -> Bool {
@@ -82,7 +104,9 @@ spec fn keeps_caps(was: Load, now: Load) -> Bool {
 }
 
 spec fn places_of(loaded: Cages, barcode: Str) -> Int {
-  count_in(loaded.current, barcode) + count_in(loaded.next, barcode)
+  count_in(loaded.named, barcode)
+    + count_in(loaded.current, barcode)
+    + count_in(loaded.next, barcode)
 }
 
 spec fn count_in(load: Load, barcode: Str) -> Int {

@@ -14,6 +14,7 @@ import server/session_sql
 import ./access
 import ./accounts
 import ./database
+import ./manifests
 import ./parcels
 import ./routes
 
@@ -21,6 +22,7 @@ fn add_routes(edit router: http.Router<Text>) {
   accounts.add_routes(edit router)
   routes.add_routes(edit router)
   parcels.add_routes(edit router)
+  manifests.add_routes(edit router)
   router.health("/healthz", () => true)
 }
 

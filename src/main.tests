@@ -3,7 +3,7 @@ import json
 import keys { FakeKeys }
 import tasks
 import server/db { Schema }
-import server/scenarios { Reply, TestClient, anonymous, as_user }
+import server/scenarios { Reply, TestClient, anonymous, as_user, wait }
 import server/test_db
 
 with scenarios
@@ -47,6 +47,14 @@ fn scan(client: TestClient, barcode: Str, grams: Int, route: Str = "north") -> R
 
 fn look_up(client: TestClient, barcode: Str) -> Reply {
   client.get("/parcels?barcode={barcode.percent_encode()}")
+}
+
+fn seal(client: TestClient, number: Int, route: Str = "north") -> Reply {
+  client.post("/routes/{route}/cages/{number}/seal", "")
+}
+
+fn manifest(client: TestClient, number: Int, route: Str = "north") -> Reply {
+  client.get("/routes/{route}/cages/{number}/manifest")
 }
 
 // Describes a reply about a parcel, as in "north 2" or "409 already_caged".
@@ -142,5 +150,47 @@ test "a parcel that's scanned for two routes at once goes in one cage" {
     codes = ["north", "south"]
     outcomes = tasks.map_index(2, i => outcome(scan(admin, "a", 1, codes[i])))
     expect outcomes.sorted() == ["409 already_caged", outcome(look_up(admin, "a"))]
+  })
+}
+
+// ## Seals and manifests
+
+test "sealing a cage makes its manifest, once" {
+  with_depot(admin => {
+    for (barcode, grams) in [("b", 300), ("a", 200)] { _ = scan(admin, barcode, grams) }
+    expect outcome(manifest(admin, 1)) == "409 not_sealed"
+
+    sealed = seal(admin, 1)
+    expect sealed.int_at("total_grams") == 500 and sealed.int_at("parcel_count") == 2
+    expect sealed.text_at("sealed_by") == "supervisor"
+    expect sealed.json_at("parcels") == `[{"barcode":"a","grams":200},{"barcode":"b","grams":300}]`
+
+    wait(5s)
+    expect seal(admin, 1).body == sealed.body and manifest(admin, 1).body == sealed.body
+    expect outcome(seal(admin, 2)) == "404 unknown_cage"
+    expect outcome(manifest(admin, 2)) == "404 unknown_cage"
+  })
+}
+
+test "no sorter is sent to a sealed cage" {
+  with_depot(admin => {
+    for barcode in ["a", "b"] { _ = scan(admin, barcode, 600) }
+    _ = seal(admin, 2)
+    expect outcome(scan(admin, "b", 600)) == "409 sealed"
+    expect outcome(scan(admin, "b", 600, "south")) == "409 sealed"
+    expect outcome(scan(admin, "c", 100)) == "north 1"
+    _ = seal(admin, 1)
+    expect outcome(scan(admin, "d", 100)) == "north 3"
+  })
+}
+
+test "a scan that races a seal is either on the manifest or in the next cage" {
+  with_depot(admin => {
+    _ = scan(admin, "first", 100)
+    replies =
+      tasks.map_index(3, i => if i == 1 { seal(admin, 1) } else { scan(admin, "p{i}", 100) })
+    in_time = [0, 2].count(i => replies[i].int_at("cage") == 1)
+    expect replies[1].int_at("parcel_count") == 1 + in_time
+    expect manifest(admin, 1).body == replies[1].body
   })
 }

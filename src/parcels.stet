@@ -36,14 +36,26 @@ fn lock_parcel(edit tx: Tx, barcode: Barcode) -> Placement? {
   placement_of(edit tx, barcode)
 }
 
-// Returns the route's newest cage, and the number after it. The route has to be locked.
+fn is_in_sealed_cage(edit tx: Tx, placement: Placement) -> Bool {
+  row.required(tx.one<Bool>("""
+    select is_sealed from {access.cages()}
+    where route = {placement.route} and number = {placement.cage}
+    """))
+}
+
+// Returns the route's newest open cage, and its first unused number. The route has to be locked.
 fn cages_to_fill(edit tx: Tx, route: RouteCode) -> Chosen {
   newest = row.required(
     tx.one<Int>("select coalesce(max(number), 0) from {access.cages()} where route = {route}")
   )
 
+  current = tx.one<Int>("""
+    select number from {access.cages()} where route = {route} and not is_sealed
+    order by number desc limit 1
+    """)
+
   Chosen {
-    current: if newest > 0 { CageId { route, number: newest } } else { none },
+    current: current.map(number => CageId { route, number }),
     next: CageId { route, number: newest + 1 },
   }
 }
@@ -74,6 +86,8 @@ fn scan(_: Supervisor, edit tx: Tx, new: Scan) -> Directions {
   earlier = lock_parcel(edit tx, new.barcode)
   route = routes.lock(edit tx, new.route)
   if earlier is some(placement) {
+    if is_in_sealed_cage(edit tx, placement) { fail depot.error_for(:sealed) }
+
     // Sorters scan twice, and scanners send again when a reply is lost.
     is_repeat = placement.route.value == new.route and placement.grams == new.grams
     if not is_repeat { fail depot.error_for(:already_caged) }
