@@ -26,13 +26,13 @@ pub data Load { cage: Cage? = none, parcels: Map<Text, Parcel> = Map(), manifest
 
 // The cages that one change can touch.
 pub data Cages {
-  named: Load = Load {},    // The one that's being sealed.
+  named: Load = Load {},    // The one that's being sealed, or that a parcel is leaving.
   current: Load = Load {},  // The one that the route is filling, if any.
   next: Load = Load {},     // The route's next number, for a cage that has to be opened.
 }
 
 pub type Placed = in_current | in_new_cage
-pub type Refusal = already_caged | too_heavy | sealed | unknown_cage
+pub type Refusal = already_caged | too_heavy | sealed | unknown_cage | unknown_parcel
 
 // ## Rules
 
@@ -63,6 +63,8 @@ fn Load.has_room_for(self, parcel: Parcel) -> Bool {
 // These are written apart from the code, so that one slip can't change both.
 
 pub spec fn weight_of(load: Load) -> Int { maps.sum(load.parcels, parcel => parcel.grams) }
+
+spec fn is_open(load: Load) -> Bool { load.cage is some(cage) and not cage.is_sealed }
 
 spec fn could_take(load: Load, parcel: Parcel) -> Bool {
   load.cage is some(cage)
@@ -118,6 +120,34 @@ pub fn Cages.place(edit self, barcode: Str, parcel: Parcel, caps: Caps) -> Place
   @next.cage = Cage { caps }
   @next.parcels[barcode] = parcel
   :in_new_cage
+}
+
+pub fn Load.take_out(edit self, barcode: Str) -> Parcel {
+  claim succeeds == (is_open(old self) and (old @parcels).has(barcode))
+  claim if succeeds { is_added(self, old self, barcode, result) }
+
+  cage = @cage else fail Refusal.unknown_cage
+  if cage.is_sealed { fail Refusal.sealed }
+  @parcels.swap_remove(barcode) else fail Refusal.unknown_parcel
+}
+
+// Takes a parcel out of the named cage, and places it as a scan would. If that's refused, the
+// parcel is in no cage, so the value mustn't be saved.
+pub fn Cages.move(edit self, barcode: Str, caps: Caps) -> Placed {
+  require @next.is_unused()
+
+  // The parcel arrives at the weight that it had, and no other parcel is lost or moved.
+  claim if succeeds {
+    (old @named.parcels).get(barcode) is some(parcel)
+      and is_added(@named, old @named, barcode, parcel)
+      and match result {
+        :in_current => is_added(old @current, @current, barcode, parcel) and @next == old @next
+        :in_new_cage => is_added(old @next, @next, barcode, parcel) and @current == old @current
+      }
+  }
+
+  parcel = @named.take_out(barcode)
+  @place(barcode, parcel, caps)
 }
 
 // Gives the cage its manifest. One that's already sealed keeps the manifest that it has.

@@ -49,3 +49,11 @@ test "a sealed cage takes no more, and keeps its first manifest" {
     sealed_by: :supervisor,
   }
 }
+
+test "a parcel comes out of an open cage, and not a sealed one" {
+  var load = load_of([200, 300])
+  expect load.take_out("p1") == Parcel { grams: 300 }
+  expect load.take_out("p1") fails Refusal.unknown_parcel
+  load.seal(Moment.epoch(), :supervisor)
+  expect load.take_out("p0") fails Refusal.sealed
+}

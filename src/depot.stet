@@ -50,6 +50,7 @@ pub fn error_for(refusal: Refusal) -> error.Error {
     :already_caged => error.conflict("That parcel is already in a cage.", code: "already_caged")
     :too_heavy => error.new(422, "That parcel is over the route's weight cap.", code: "too_heavy")
     :sealed => error.conflict("That parcel is in a sealed cage.", code: "sealed")
+    :unknown_parcel => error.new(404, "That parcel isn't in any cage.", code: "unknown_parcel")
     :unknown_cage => error.new(404, "There's no such cage.", code: "unknown_cage")
   }
 }

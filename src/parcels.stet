@@ -1,5 +1,4 @@
 // What a sorter does with a parcel. A barcode may have any punctuation, so it's never in a path.
-import error
 import json { Json }
 import sql { Row }
 import server/db { Tx }
@@ -15,6 +14,8 @@ import ./routes { RouteCode }
 pub fn add_routes(edit router: http.Router<Text>) {
   router.query("GET /parcels", find_parcel)
   router.change("POST /scans", scan)
+  router.change("POST /moves", move)
+  router.change("POST /removals", take_out)
 }
 
 // With white space, as when a scanner adds a line ending, one label could pass for two parcels.
@@ -24,6 +25,8 @@ type Barcode = Text
 
 // Where a parcel is.
 data Placement is Json, Row { barcode: Id<Parcels>, grams: Grams, route: Id<Routes>, cage: Int }
+
+fn Placement.cage_id(self) -> CageId { CageId { route: @route.value, number: @cage } }
 
 fn placement_of(edit tx: Tx, barcode: Barcode) -> Placement? {
   tx.one<Placement>("select * from {access.parcels()} where barcode = {barcode}")
@@ -63,7 +66,7 @@ fn cages_to_fill(edit tx: Tx, route: RouteCode) -> Chosen {
 data Wanted is http.Query { barcode: Barcode }
 
 fn find_parcel(_: Supervisor, edit tx: Tx, wanted: Wanted) -> Placement {
-  error.found(placement_of(edit tx, wanted.barcode))
+  placement_of(edit tx, wanted.barcode) else fail depot.error_for(:unknown_parcel)
 }
 
 // A sorter's answer. `is_new_cage` tells them to fetch an empty one.
@@ -99,4 +102,33 @@ fn scan(_: Supervisor, edit tx: Tx, new: Scan) -> Directions {
   })
 
   directions_to(row.required(placement_of(edit tx, new.barcode)), placed is :in_new_cage)
+}
+
+data Move is Json { barcode: Barcode, route: RouteCode }
+
+// Sends a missorted parcel to the right route. If it's there already, it stays in its cage.
+fn move(_: Supervisor, edit tx: Tx, wanted: Move) -> Directions {
+  from = lock_parcel(edit tx, wanted.barcode) else fail depot.error_for(:unknown_parcel)
+  route = routes.lock_for_move(edit tx, from: from.route.value, to: wanted.route)
+  if from.route.value == wanted.route {
+    if is_in_sealed_cage(edit tx, from) { fail depot.error_for(:sealed) }
+    return directions_to(from, is_new_cage: false)
+  }
+
+  chosen = Chosen { ..cages_to_fill(edit tx, wanted.route), named: from.cage_id() }
+  placed = depot.update(edit tx, chosen, loaded => loaded.move(wanted.barcode, route.caps()))
+  directions_to(row.required(placement_of(edit tx, wanted.barcode)), placed is :in_new_cage)
+}
+
+data Removal is Json { barcode: Barcode }
+
+// Forgets the parcel, so that it can be scanned afresh, as when its weight was wrong.
+fn take_out(_: Supervisor, edit tx: Tx, wanted: Removal) {
+  from = lock_parcel(edit tx, wanted.barcode) else fail depot.error_for(:unknown_parcel)
+  _ = routes.lock(edit tx, from.route.value)
+  _ = depot.update(
+    edit tx,
+    Chosen { named: from.cage_id() },
+    loaded => loaded.named.take_out(wanted.barcode),
+  )
 }

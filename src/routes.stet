@@ -33,6 +33,15 @@ pub fn lock(edit tx: Tx, code: Str) -> Route {
     else fail error.new(404, "There's no such route.", code: "unknown_route")
 }
 
+// Locks both routes, and returns `to`. It takes them in the order of their codes, so that moves in
+// opposite directions don't wait for each other.
+pub fn lock_for_move(edit tx: Tx, from: Str, to: Str) -> Route {
+  if from < to { _ = lock(edit tx, from) }
+  destination = lock(edit tx, to)
+  if to < from { _ = lock(edit tx, from) }
+  destination
+}
+
 fn put_route(_: Supervisor, edit tx: Tx, code: RouteCode, new: Settings) -> Route {
   row.required(tx.execute_one<Route>("""
     insert into {access.routes()} (code, max_grams, max_parcels)
