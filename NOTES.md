@@ -17,3 +17,7 @@
 
 ## Other rules
 - A cage keeps the caps that it was opened with. A route's new caps are for the cages that it opens afterward.
+- A route's new departure time applies to the cages that are already open. If that time has passed today, they wait for tomorrow.
+- A cage that's sealed by its departure shows that time on its manifest, even if the service was down then.
+- If the clocks show the departure time twice, the truck leaves at the first. If they skip it, it leaves as much later as they jumped.
+- A cage whose parcels have all been moved out stays open, and is sealed like any other, with an empty manifest.

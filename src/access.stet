@@ -5,6 +5,7 @@ import sql
 import server/auth
 import server/http { SignedIn }
 import server/members_sql
+import server/owned
 import server/row_ids
 import server/tables
 
@@ -33,6 +34,8 @@ pub Routes is row_ids.Table {
 }
 
 pub fn routes() -> sql.Writable<Routes, sql.Everyone> { Routes.rows() }
+
+pub fn routes_for_job() -> owned.Whole<Routes, tables.Nobody> { Routes.whole() }
 
 // A statement can only read cages, parcels and manifests. They're written by `depot.update`.
 

@@ -11,7 +11,7 @@ pub data Caps is Row { max_grams: Grams, max_parcels: ParcelCap }
 pub data Cage is Row { caps: Caps, is_sealed: Bool = false }
 pub data Parcel is Row { grams: Grams }
 
-pub type Sealer = supervisor
+pub type Sealer = supervisor | departure
 pub Sealer is Json, Row
 
 pub data Manifest is Row {

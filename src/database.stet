@@ -2,6 +2,7 @@
 import server/db
 import server/db_group
 import server/idempotency_sql
+import server/jobs_sql
 import server/members_sql
 import server/session_sql
 
@@ -14,6 +15,7 @@ pub Migrations is db.Schema {
     // Another app has another id, so neither starts on the other's database.
     db.app_id("903dda79515826bd"),
     idempotency_sql.create_table,
+    jobs_sql.create_calls_table,
     members_sql.create_table,
     session_sql.create_table,
     db.step(
@@ -22,7 +24,11 @@ pub Migrations is db.Schema {
         create table route (
           code text primary key,
           max_grams bigint not null check (max_grams > 0),
-          max_parcels bigint not null check (max_parcels > 0))
+          max_parcels bigint not null check (max_parcels > 0),
+          departure_time time not null,
+          time_zone text not null,
+          next_departure timestamptz not null);
+        create index route_by_departure on route (next_departure, code)
         """,
     ),
     db_group.create_table,

@@ -1,12 +1,13 @@
 // Every write to a cage or a parcel goes through `update`, so the rules that it claims are proved
 // for every change in the program, including those that are added later.
 import error
+import sql { Row }
 import server/db { Tx }
 import server/db_group
 import ./cages { Cages, Load, Refusal }
 
 // Each route numbers its cages from 1.
-pub data CageId { route: Text, number: Int }
+pub data CageId is Row { route: Text, number: Int }
 
 // Which cage to load into each field of a `Cages`.
 pub data Chosen { named: CageId? = none, current: CageId? = none, next: CageId? = none }

@@ -3,7 +3,10 @@ import json
 import keys { FakeKeys }
 import tasks
 import server/db { Schema }
-import server/scenarios { Reply, TestClient, anonymous, as_user, wait }
+import server/scenarios {
+  Reply, TestClient, anonymous, as_user, becomes_true, consistently, day, kill, move_clock, start,
+  wait,
+}
 import server/test_db
 
 with scenarios
@@ -26,8 +29,20 @@ fn log_in(name: Str) -> TestClient {
   as_user(name).with_login(try_log_in(name, password_of(name)))
 }
 
-fn put_route(client: TestClient, code: Str, max_grams: Int = 1_000, max_parcels: Int = 3) -> Reply {
-  body = json.object().put("max_grams", max_grams).put("max_parcels", max_parcels)
+// A scene begins on 2027-03-01, just after 09:00 UTC.
+fn put_route(
+  client: TestClient,
+  code: Str,
+  max_grams: Int = 1_000,
+  max_parcels: Int = 3,
+  departure_time: Str = "18:00",
+  time_zone: Str = "UTC",
+) -> Reply {
+  body = json.object()
+    .put("max_grams", max_grams)
+    .put("max_parcels", max_parcels)
+    .put("departure_time", departure_time)
+    .put("time_zone", time_zone)
   client.put("/routes/{code}", body.finish())
 }
 
@@ -84,13 +99,15 @@ test "only someone who has logged in sets up a route" {
   })
 }
 
-test "a route needs a plain code, and caps that are in range" {
+test "a route needs a plain code, caps that are in range and a real time" {
   with_server(() => {
     admin = log_in("admin")
     expect put_route(admin, "no%20spaces").status() == 404
     expect put_route(admin, "north", max_grams: 0).status() == 400
     expect put_route(admin, "north", max_parcels: 0).status() == 400
     expect put_route(admin, "north", max_parcels: 2_001).status() == 400
+    expect put_route(admin, "north", departure_time: "25:00").status() == 400
+    expect put_route(admin, "north", time_zone: "Mars/Olympus").status() == 400
   })
 }
 
@@ -263,5 +280,71 @@ test "a parcel whose move races a seal is on exactly one manifest" {
     sealed =
       [replies[2], seal(admin, 2), seal(admin, 1, "south")].filter(reply => reply.status() == 200)
     expect sealed.sum(reply => reply.int_at("total_grams")) == 300
+  })
+}
+
+// ## Departures
+
+test "the departure time seals that route's open cages, every day" {
+  with_depot(admin => {
+    _ = put_route(admin, "south", departure_time: "20:00", time_zone: "Europe/Paris")
+    for barcode in ["a", "b", "c"] { _ = scan(admin, barcode, 600) }
+    _ = scan(admin, "d", 600, "south")
+    early = seal(admin, 2)
+
+    move_clock(8h + 55m)
+    expect consistently(3s, () => manifest(admin, 1).status() == 409)
+    move_clock(5m)
+    expect becomes_true(5s, () => manifest(admin, 1).status() == 200)
+    expect manifest(admin, 3).text_at("sealed_by") == "departure"
+    expect manifest(admin, 3).text_at("sealed_at") == "2027-03-01T18:00:00.000Z"
+    expect manifest(admin, 2).body == early.body
+    expect outcome(manifest(admin, 1, "south")) == "409 not_sealed"
+
+    expect outcome(scan(admin, "e", 1)) == "north 4"
+    move_clock(day)
+    expect becomes_true(5s, () => manifest(admin, 4).status() == 200)
+    expect manifest(admin, 1, "south").text_at("sealed_at") == "2027-03-01T19:00:00.000Z"
+  })
+}
+
+test "a request that gets in ahead of the job finds that the truck has left" {
+  with_depot(admin => {
+    _ = scan(admin, "a", 100)
+    _ = scan(admin, "b", 100, "south")
+    move_clock(9h)
+    match each(0..5) {
+      0 => expect outcome(scan(admin, "c", 100)) == "north 2"
+      1 => expect outcome(move(admin, "a", "south")) == "409 sealed"
+      2 => expect outcome(take_out(admin, "a")) == "409 sealed"
+      3 => expect seal(admin, 1).text_at("sealed_by") == "departure"
+      else => expect put_route(admin, "north", departure_time: "23:00").status() == 200
+    }
+
+    expect becomes_true(5s, () => manifest(admin, 1).status() == 200)
+    expect manifest(admin, 1).json_at("parcels") == `[{"barcode":"a","grams":100}]`
+  })
+}
+
+test "open cages wait for a truck that has been put back" {
+  with_depot(admin => {
+    _ = scan(admin, "a", 100)
+    later = put_route(admin, "north", departure_time: "19:00")
+    expect later.text_at("next_departure") == "2027-03-01T19:00:00.000Z"
+    move_clock(9h + 30m)
+    expect outcome(scan(admin, "b", 100)) == "north 1"
+  })
+}
+
+test "a departure that passes while the server is off seals its cages afterward" {
+  with_depot(admin => {
+    _ = scan(admin, "a", 100)
+    kill()
+    wait(day * 3)
+    start([])
+    expect becomes_true(5s, () => manifest(admin, 1).status() == 200)
+    expect manifest(admin, 1).text_at("sealed_at") == "2027-03-01T18:00:00.000Z"
+    expect outcome(scan(admin, "b", 100)) == "north 2"
+    expect consistently(3s, () => manifest(admin, 2).status() == 409)
   })
 }

@@ -1,16 +1,23 @@
-// Delivery routes, each with the caps for its cages.
+// Delivery routes, each with the caps for its cages and the time when its truck leaves.
 import error
 import json { Json }
 import sql { Row }
+import time { TimeOfDay }
 import server/db { Tx }
 import server/http
+import server/jobs_sql
 import server/row
 import server/row_ids { Id }
 import server/verbs { Verbs }
 import ./access { Routes, Supervisor }
 import ./cages { Caps, Grams, ParcelCap }
+import ./depot { CageId, Chosen }
+import ./schedule { ZoneName }
 
-pub fn add_routes(edit router: http.Router<Text>) { router.change("PUT /routes/:code", put_route) }
+pub fn add_routes(edit router: http.Router<Text>) {
+  router.change("PUT /routes/:code", put_route)
+  router.background(run_departures)
+}
 
 // A code goes in paths and file names as it is.
 pub type RouteCode = Text
@@ -19,18 +26,64 @@ pub type RouteCode = Text
 
 fn is_code_byte(byte: u8) -> Bool { byte.is_letter() or byte.is_digit() or byte is '-' | '_' }
 
-data Settings is Json { max_grams: Grams, max_parcels: ParcelCap }
+data Settings is Json {
+  max_grams: Grams,
+  max_parcels: ParcelCap,
+  departure_time: TimeOfDay,
+  time_zone: ZoneName,
+}
 
-pub data Route is Json { code: Id<Routes>, max_grams: Grams, max_parcels: ParcelCap }
+pub data Route is Json {
+  code: Id<Routes>,
+  max_grams: Grams,
+  max_parcels: ParcelCap,
+  departure_time: TimeOfDay,
+  time_zone: ZoneName,
+  next_departure: Moment,
+}
+
 Route is Row { keyed_by = ["code"] }
 
 pub fn Route.caps(self) -> Caps { Caps { max_grams: @max_grams, max_parcels: @max_parcels } }
 
+fn put_route(_: Supervisor, edit tx: Tx, code: RouteCode, new: Settings) -> Route {
+  // Read this first. A departure that fell between the lock and a later reading would be skipped.
+  now = Clock.now()
+
+  // A new time mustn't call back a truck that has left.
+  _ = lock_if_found(edit tx, code)
+
+  next_departure = schedule.next_departure(new.departure_time, new.time_zone, now)
+  row.required(tx.execute_one<Route>("""
+    insert into {access.routes()}
+      (code, max_grams, max_parcels, departure_time, time_zone, next_departure)
+    values (
+      {code}, {new.max_grams}, {new.max_parcels}, {new.departure_time}, {new.time_zone},
+      {next_departure})
+    on conflict (code) do update set
+      max_grams = excluded.max_grams, max_parcels = excluded.max_parcels,
+      departure_time = excluded.departure_time, time_zone = excluded.time_zone,
+      next_departure = excluded.next_departure
+    returning *
+    """))
+}
+
+// ## Locks
+
 // Makes changes to the route's cages take turns, so that the cage which one of them finds to be
-// current still is when it commits.
+// current still is when it commits. If the truck is due, this first seals its cages, so no parcel
+// goes in or out after the departure time, however late the job is.
 pub fn lock(edit tx: Tx, code: Str) -> Route {
-  tx.find_for_update<Route>(access.routes(), code)
-    else fail error.new(404, "There's no such route.", code: "unknown_route")
+  lock_if_found(edit tx, code) else fail unknown_route()
+}
+
+fn lock_if_found(edit tx: Tx, code: Str) -> Route? {
+  route = try tx.find_for_update<Route>(access.routes(), code)
+  if route.next_departure <= Clock.now() { depart(edit tx, route) } else { route }
+}
+
+fn unknown_route() -> error.Error {
+  error.new(404, "There's no such route.", code: "unknown_route")
 }
 
 // Locks both routes, and returns `to`. It takes them in the order of their codes, so that moves in
@@ -42,12 +95,33 @@ pub fn lock_for_move(edit tx: Tx, from: Str, to: Str) -> Route {
   destination
 }
 
-fn put_route(_: Supervisor, edit tx: Tx, code: RouteCode, new: Settings) -> Route {
-  row.required(tx.execute_one<Route>("""
-    insert into {access.routes()} (code, max_grams, max_parcels)
-    values ({code}, {new.max_grams}, {new.max_parcels})
-    on conflict (code) do update
-    set max_grams = excluded.max_grams, max_parcels = excluded.max_parcels
-    returning *
-    """))
+// ## Departures
+
+fn run_departures() {
+  jobs_sql.times(access.routes_for_job(), "next_departure", key: "code").when_due(depart_on_time)
+}
+
+fn depart_on_time(_: Text, edit tx: Tx, code: Str) {
+  _ = depart(edit tx, row.required(tx.find<Route>(access.routes(), code)))
+}
+
+// Seals all of a locked route's open cages, and returns it with its next departure.
+fn depart(edit tx: Tx, route: Route) -> Route {
+  open = tx.all<CageId>(
+    "select route, number from {access.cages()} where route = {route.code} and not is_sealed"
+  )
+  for id in open {
+    depot.update(
+      edit tx,
+      Chosen { named: id },
+      loaded => loaded.named.seal(route.next_departure, :departure),
+    )
+  }
+
+  // This server's clock may be behind the one that found the truck to be due.
+  after = max(Clock.now(), route.next_departure)
+  next_departure = schedule.next_departure(route.departure_time, route.time_zone, after)
+  departed = Route { ..route, next_departure }
+  tx.save(access.routes(), route, departed)
+  departed
 }
