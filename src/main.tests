@@ -197,6 +197,30 @@ test "sealing a cage makes its manifest, once" {
   })
 }
 
+test "a supervisor sees the routes, their cages, and what's in each" {
+  with_depot(admin => {
+    expect admin.get("/routes").text_at("items.1.code") == "south"
+    for (barcode, grams) in [("a", 600), ("b", 500), ("c", 70)] { _ = scan(admin, barcode, grams) }
+    _ = scan(admin, "d", 9, "south")
+    _ = seal(admin, 1)
+
+    newest = admin.get("/routes/north/cages?limit=1")
+    expect newest.int_at("items.0.total_grams") == 570
+      and newest.int_at("items.0.parcel_count") == 2
+    expect admin.get("/routes/north/cages?after={newest.text_at("next")}").int_at("items.0.cage")
+      == 1
+    for (status, number) in [("open", 2), ("sealed", 1)] {
+      listed = admin.get("/routes/north/cages?status={status}")
+      expect listed.int_at("items.size") == 1 and listed.int_at("items.0.cage") == number
+    }
+
+    shown = admin.get("/routes/north/cages/2")
+    expect shown.json_at("is_sealed") == "false" and shown.text_at("parcels.1.barcode") == "c"
+    expect outcome(admin.get("/routes/north/cages/3")) == "404 unknown_cage"
+    expect outcome(admin.get("/routes/west/cages")) == "404 unknown_route"
+  })
+}
+
 test "no sorter is sent to a sealed cage" {
   with_depot(admin => {
     for barcode in ["a", "b"] { _ = scan(admin, barcode, 600) }

@@ -1,22 +1,92 @@
-// A supervisor seals a cage, and reads its manifest.
+// A supervisor looks over a route's cages, seals them, and reads their manifests.
 import error
+import format
 import json { Json }
 import sql { Row }
-import server/db { Tx }
+import server/db { Page, Tx }
 import server/http
 import server/verbs { Verbs }
 import ./access { Supervisor }
 import ./cages { Grams, Manifest, Sealer }
 import ./depot { CageId, Chosen }
-import ./routes { RouteCode }
+import ./routes { Paging, RouteCode }
 
 pub fn add_routes(edit router: http.Router<Text>) {
+  router.query("GET /routes/:route/cages", list_cages)
+  router.query("GET /routes/:route/cages/:number", show_cage)
+  router.query("GET /routes/:route/cages/:number/manifest", show_manifest)
+
   // Sealing again gives the same manifest, so there's no need to store the reply.
   router.change("POST /routes/:route/cages/:number/seal", seal, key: :ignored)
-  router.query("GET /routes/:route/cages/:number/manifest", show_manifest)
+}
+
+// ## Cages
+
+data Summary is Json, Row {
+  route: Text,
+  cage: Int,
+  is_sealed: Bool,
+  max_grams: Int,
+  max_parcels: Int,
+  total_grams: Int,
+  parcel_count: Int,
+}
+
+fn summaries(route: RouteCode) -> sql.Rows<Summary> {
+  """
+    select cage.route, cage.number as cage, is_sealed, max_grams, max_parcels, totals.*
+    from {access.cages()} cross join lateral (
+      select coalesce(sum(grams), 0)::bigint as total_grams, count(*) as parcel_count
+      from {access.parcels()} where parcel.route = cage.route and parcel.cage = cage.number) totals
+    where cage.route = {route}
+    """
+}
+
+fn summary_of(edit tx: Tx, route: RouteCode, number: Int) -> Summary {
+  tx.one<Summary>("select * from {summaries(route).where("cage = {number}")}")
+    else fail depot.error_for(:unknown_cage)
+}
+
+type Status = open | sealed
+data Filter is http.Query { status: Status? = none }
+
+fn list_cages(
+  _: Supervisor,
+  edit tx: Tx,
+  route: RouteCode,
+  filter: Filter,
+  paging: Paging,
+) -> Page<Summary> {
+  _ = routes.find(edit tx, route)
+  var rows = summaries(route)
+  if filter.status is some(status) {
+    rows = rows.where(match status {
+      :open => "not is_sealed"
+      :sealed => "is_sealed"
+    })
+  }
+
+  tx.page<Summary>(rows, "cage desc", paging.page())
 }
 
 data Line is Json, Row { barcode: Text, grams: Grams }
+data Contents is Json { summary: format.Flat<Summary>, parcels: List<Line> }
+
+fn show_cage(_: Supervisor, edit tx: Tx, route: RouteCode, number: Int) -> Contents {
+  Contents {
+    summary: format.Flat(summary_of(edit tx, route, number)),
+    parcels: lines_of(edit tx, route, number),
+  }
+}
+
+fn lines_of(edit tx: Tx, route: RouteCode, number: Int) -> List<Line> {
+  tx.all<Line>("""
+    select barcode, grams from {access.parcels()} where route = {route} and cage = {number}
+    order by barcode collate "C"
+    """)
+}
+
+// ## Manifests
 
 data ManifestView is Json {
   route: Text,
@@ -43,8 +113,7 @@ fn show_manifest(_: Supervisor, edit tx: Tx, route: RouteCode, number: Int) -> M
 }
 
 fn manifest_of(edit tx: Tx, route: RouteCode, number: Int) -> ManifestView {
-  _ = tx.one<Int>("select number from {access.cages()} where route = {route} and number = {number}")
-    else fail depot.error_for(:unknown_cage)
+  _ = summary_of(edit tx, route, number)
   manifest = tx.one<Manifest>(
     "select * from {access.manifests()} where route = {route} and cage = {number}"
   ) else fail error.conflict("That cage is still open.", code: "not_sealed")
@@ -58,11 +127,4 @@ fn manifest_of(edit tx: Tx, route: RouteCode, number: Int) -> ManifestView {
     parcel_count: manifest.parcel_count,
     parcels: lines_of(edit tx, route, number),
   }
-}
-
-fn lines_of(edit tx: Tx, route: RouteCode, number: Int) -> List<Line> {
-  tx.all<Line>("""
-    select barcode, grams from {access.parcels()} where route = {route} and cage = {number}
-    order by barcode collate "C"
-    """)
 }

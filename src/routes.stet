@@ -3,9 +3,10 @@ import error
 import json { Json }
 import sql { Row }
 import time { TimeOfDay }
-import server/db { Tx }
+import server/db { Page, Tx }
 import server/http
 import server/jobs_sql
+import server/owned
 import server/row
 import server/row_ids { Id }
 import server/verbs { Verbs }
@@ -15,6 +16,7 @@ import ./depot { CageId, Chosen }
 import ./schedule { ZoneName }
 
 pub fn add_routes(edit router: http.Router<Text>) {
+  router.query("GET /routes", list_routes)
   router.change("PUT /routes/:code", put_route)
   router.background(run_departures)
 }
@@ -45,6 +47,17 @@ pub data Route is Json {
 Route is Row { keyed_by = ["code"] }
 
 pub fn Route.caps(self) -> Caps { Caps { max_grams: @max_grams, max_parcels: @max_parcels } }
+
+pub fn find(edit tx: Tx, code: Str) -> Route {
+  tx.find<Route>(access.routes(), code) else fail unknown_route()
+}
+
+// Reads a list's `after` and `limit` from the query string.
+pub type Paging = owned.Wanted<100>
+
+fn list_routes(_: Supervisor, edit tx: Tx, paging: Paging) -> Page<Route> {
+  tx.page<Route>(access.routes(), "code", paging.page())
+}
 
 fn put_route(_: Supervisor, edit tx: Tx, code: RouteCode, new: Settings) -> Route {
   // Read this first. A departure that fell between the lock and a later reading would be skipped.
@@ -101,9 +114,7 @@ fn run_departures() {
   jobs_sql.times(access.routes_for_job(), "next_departure", key: "code").when_due(depart_on_time)
 }
 
-fn depart_on_time(_: Text, edit tx: Tx, code: Str) {
-  _ = depart(edit tx, row.required(tx.find<Route>(access.routes(), code)))
-}
+fn depart_on_time(_: Text, edit tx: Tx, code: Str) { _ = depart(edit tx, find(edit tx, code)) }
 
 // Seals all of a locked route's open cages, and returns it with its next departure.
 fn depart(edit tx: Tx, route: Route) -> Route {
