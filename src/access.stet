@@ -2,6 +2,7 @@
 // cages, so no row has an owner.
 
 import sql
+import server/api_keys_sql
 import server/auth
 import server/http { SignedIn }
 import server/members_sql
@@ -13,14 +14,26 @@ import server/tables
 
 pub const accounts = members_sql.Accounts {}
 
-// Anyone who has logged in with a password.
+// Anyone who has logged in with a password. A scanner's key gets 401, unless the route is added
+// under `for_sorters`.
 pub type Supervisor = SignedIn<Text>
 
+// A scanner or a supervisor, on a route that's added under `for_sorters`.
+pub type Sorter = SignedIn<Text>
+pub const for_sorters = http.Options { caller_kinds: ["_", "device"] }
+
 pub fn sign_in(request: http.SignInRequest) -> auth.SignIn<Text> {
-  members_sql.identify_caller(request, accounts)
+  // Keys and sessions are both bearer tokens. Most requests are scans, so try a key first.
+  by_key = api_keys_sql.by_api_key(request.bearer(), members_sql.account_of)
+  if by_key is :unknown { members_sql.identify_caller(request, accounts) } else { by_key }
 }
 
 // ## Tables
+
+pub type Scanners {}
+Scanners is tables.Shared { name = "scanner" }
+
+pub fn scanners() -> sql.Writable<Scanners, sql.Everyone> { Scanners.rows() }
 
 pub type Routes {}
 

@@ -1,4 +1,5 @@
 // The tables.
+import server/api_keys_sql
 import server/db
 import server/db_group
 import server/idempotency_sql
@@ -65,6 +66,17 @@ pub Migrations is db.Schema {
           sealed_by text not null,
           primary key (route, cage),
           foreign key (route, cage) references cage)
+        """,
+    ),
+    api_keys_sql.create_table,
+    db.step(
+      "create_scanner",
+      """
+        create table scanner (
+          id bigserial primary key,
+          name text not null,
+          added_by text not null references st_member,
+          added_at timestamptz not null default now())
         """,
     ),
   ]

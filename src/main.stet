@@ -17,9 +17,11 @@ import ./database
 import ./manifests
 import ./parcels
 import ./routes
+import ./scanners
 
 fn add_routes(edit router: http.Router<Text>) {
   accounts.add_routes(edit router)
+  scanners.add_routes(edit router)
   routes.add_routes(edit router)
   parcels.add_routes(edit router)
   manifests.add_routes(edit router)

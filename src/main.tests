@@ -29,6 +29,15 @@ fn log_in(name: Str) -> TestClient {
   as_user(name).with_login(try_log_in(name, password_of(name)))
 }
 
+fn try_add_scanner(supervisor: TestClient, name: Str, password: Str) -> Reply {
+  supervisor.post("/scanners", json.object().put("name", name).put("password", password).finish())
+}
+
+fn add_scanner(supervisor: TestClient, name: Str) -> TestClient {
+  key = try_add_scanner(supervisor, name, password_of(supervisor.name)).text_at("key")
+  as_user(name).with_header("authorization", "Bearer {key}")
+}
+
 // A scene begins on 2027-03-01, just after 09:00 UTC.
 fn put_route(
   client: TestClient,
@@ -370,5 +379,33 @@ test "a departure that passes while the server is off seals its cages afterward"
     expect manifest(admin, 1).text_at("sealed_at") == "2027-03-01T18:00:00.000Z"
     expect outcome(scan(admin, "b", 100)) == "north 2"
     expect consistently(3s, () => manifest(admin, 2).status() == 409)
+  })
+}
+
+// ## Scanners and supervisors
+
+test "a scanner sorts parcels, and does nothing else" {
+  with_depot(admin => {
+    scanner = add_scanner(admin, "dock 1")
+    expect outcome(scan(scanner, "a", 100)) == "north 1"
+    expect outcome(move(scanner, "a", "south")) == "south 1"
+    expect outcome(look_up(scanner, "a")) == "south 1"
+    expect take_out(scanner, "a").status() == 204
+
+    expect seal(scanner, 1).status() == 401 and put_route(scanner, "north").status() == 401
+    expect try_add_scanner(scanner, "dock 2", password_of("admin")).status() == 401
+    expect scan(anonymous(), "b", 100).status() == 401
+  })
+}
+
+test "a key takes a password to make, and stops when its scanner is removed" {
+  with_depot(admin => {
+    expect try_add_scanner(admin, "dock 0", "a wrong password").status() == 403
+    (lost, kept) = (add_scanner(admin, "dock 1"), add_scanner(admin, "dock 2"))
+    id = admin.get("/scanners").int_at("items.0.id")
+    expect admin.delete("/scanners/{id}").status() == 204
+    expect admin.delete("/scanners/{id}").status() == 404
+    expect scan(lost, "a", 100).status() == 401 and scan(kept, "a", 100).status() == 200
+    expect admin.get("/scanners").int_at("items.size") == 1
   })
 }

@@ -6,16 +6,18 @@ import server/http { Response }
 import server/row
 import server/row_ids { Id }
 import server/verbs { Verbs }
-import ./access { Parcels, Routes, Supervisor }
+import ./access { Parcels, Routes, Sorter }
 import ./cages { Grams, Parcel, Placed }
 import ./depot { CageId, Chosen }
 import ./routes { RouteCode }
 
 pub fn add_routes(edit router: http.Router<Text>) {
-  router.query("GET /parcels", find_parcel)
-  router.change("POST /scans", scan)
-  router.change("POST /moves", move)
-  router.change("POST /removals", take_out)
+  router.with(access.for_sorters, group => {
+    group.query("GET /parcels", find_parcel)
+    group.change("POST /scans", scan)
+    group.change("POST /moves", move)
+    group.change("POST /removals", take_out)
+  })
 }
 
 // With white space, as when a scanner adds a line ending, one label could pass for two parcels.
@@ -65,7 +67,7 @@ fn cages_to_fill(edit tx: Tx, route: RouteCode) -> Chosen {
 
 data Wanted is http.Query { barcode: Barcode }
 
-fn find_parcel(_: Supervisor, edit tx: Tx, wanted: Wanted) -> Placement {
+fn find_parcel(_: Sorter, edit tx: Tx, wanted: Wanted) -> Placement {
   placement_of(edit tx, wanted.barcode) else fail depot.error_for(:unknown_parcel)
 }
 
@@ -85,7 +87,7 @@ fn directions_to(placement: Placement, is_new_cage: Bool) -> Directions {
 
 data Scan is Json { barcode: Barcode, grams: Grams, route: RouteCode }
 
-fn scan(_: Supervisor, edit tx: Tx, new: Scan) -> Directions {
+fn scan(_: Sorter, edit tx: Tx, new: Scan) -> Directions {
   earlier = lock_parcel(edit tx, new.barcode)
   route = routes.lock(edit tx, new.route)
   if earlier is some(placement) {
@@ -107,7 +109,7 @@ fn scan(_: Supervisor, edit tx: Tx, new: Scan) -> Directions {
 data Move is Json { barcode: Barcode, route: RouteCode }
 
 // Sends a missorted parcel to the right route. If it's there already, it stays in its cage.
-fn move(_: Supervisor, edit tx: Tx, wanted: Move) -> Directions {
+fn move(_: Sorter, edit tx: Tx, wanted: Move) -> Directions {
   from = lock_parcel(edit tx, wanted.barcode) else fail depot.error_for(:unknown_parcel)
   route = routes.lock_for_move(edit tx, from: from.route.value, to: wanted.route)
   if from.route.value == wanted.route {
@@ -123,7 +125,7 @@ fn move(_: Supervisor, edit tx: Tx, wanted: Move) -> Directions {
 data Removal is Json { barcode: Barcode }
 
 // Forgets the parcel, so that it can be scanned afresh, as when its weight was wrong.
-fn take_out(_: Supervisor, edit tx: Tx, wanted: Removal) {
+fn take_out(_: Sorter, edit tx: Tx, wanted: Removal) {
   from = lock_parcel(edit tx, wanted.barcode) else fail depot.error_for(:unknown_parcel)
   _ = routes.lock(edit tx, from.route.value)
   _ = depot.update(
