@@ -21,3 +21,4 @@
 - A cage that's sealed by its departure shows that time on its manifest, even if the service was down then.
 - If the clocks show the departure time twice, the truck leaves at the first. If they skip it, it leaves as much later as they jumped.
 - A cage whose parcels have all been moved out stays open, and is sealed like any other, with an empty manifest.
+- A scanner's key goes on working after the supervisor who added it is removed.

@@ -4,7 +4,7 @@
 import sql
 import server/api_keys_sql
 import server/auth
-import server/http { SignedIn }
+import server/http { SignedIn, Staff }
 import server/members_sql
 import server/owned
 import server/row_ids
@@ -17,6 +17,10 @@ pub const accounts = members_sql.Accounts {}
 // Anyone who has logged in with a password. A scanner's key gets 401, unless the route is added
 // under `for_sorters`.
 pub type Supervisor = SignedIn<Text>
+
+// The supervisor whom ADMIN_NAME names.
+pub type Admin = Staff<Text>
+pub const admin_role = 1
 
 // A scanner or a supervisor, on a route that's added under `for_sorters`.
 pub type Sorter = SignedIn<Text>

@@ -69,13 +69,14 @@ pub Migrations is db.Schema {
         """,
     ),
     api_keys_sql.create_table,
+    // `added_by` isn't a foreign key, so that a removed supervisor's scanners can still be found.
     db.step(
       "create_scanner",
       """
         create table scanner (
           id bigserial primary key,
           name text not null,
-          added_by text not null references st_member,
+          added_by text not null,
           added_at timestamptz not null default now())
         """,
     ),

@@ -32,7 +32,7 @@ fn main() {
   system.private_file_modes()
   host = settings.host("HOST") else "127.0.0.1"
   port = settings.port("PORT") else 8080
-  http_config = http.Config { max_body: 65_536 }
+  http_config = http.Config { max_body: 65_536, staff_role: access.admin_role }
 
   // Check the settings first, since a migration can't be undone.
   http_config.validate(host)
@@ -45,7 +45,7 @@ fn main() {
   account.reserve_hash_memory()
   session.bearer_only()
   with Db = opened {
-    members.add_admin_from_env("ADMIN_NAME", "ADMIN_PASSWORD", access.accounts)
+    members.add_admin_from_env("ADMIN_NAME", "ADMIN_PASSWORD", access.accounts, access.admin_role)
   }
 
   cores.each(config.core_count(port), _ => {

@@ -29,6 +29,18 @@ fn log_in(name: Str) -> TestClient {
   as_user(name).with_login(try_log_in(name, password_of(name)))
 }
 
+fn try_add_supervisor(admin: TestClient, name: Str) -> Reply {
+  admin.post(
+    "/supervisors",
+    json.object().put("name", name).put("password", password_of(name)).finish(),
+  )
+}
+
+fn add_supervisor(admin: TestClient, name: Str) -> TestClient {
+  expect try_add_supervisor(admin, name).status() == 201
+  log_in(name)
+}
+
 fn try_add_scanner(supervisor: TestClient, name: Str, password: Str) -> Reply {
   supervisor.post("/scanners", json.object().put("name", name).put("password", password).finish())
 }
@@ -407,5 +419,36 @@ test "a key takes a password to make, and stops when its scanner is removed" {
     expect admin.delete("/scanners/{id}").status() == 404
     expect scan(lost, "a", 100).status() == 401 and scan(kept, "a", 100).status() == 200
     expect admin.get("/scanners").int_at("items.size") == 1
+  })
+}
+
+test "only the admin adds and removes supervisors, whose scanners go on working" {
+  with_depot(admin => {
+    ann = add_supervisor(admin, "ann")
+    scanner = add_scanner(ann, "dock 1")
+    listed = admin.get("/supervisors")
+    (admin_id, ann_id) = (listed.text_at("items.0.id"), listed.text_at("items.1.id"))
+    expect try_add_supervisor(admin, "ann").status() == 409
+    expect try_add_supervisor(ann, "bo").status() == 403
+    expect ann.delete("/supervisors/{admin_id}").status() == 403
+    expect admin.delete("/supervisors/{admin_id}").status() == 403
+
+    expect admin.delete("/supervisors/{ann_id}").status() == 204
+    expect ann.get("/routes").status() == 401
+      and try_log_in("ann", password_of("ann")).status() == 401
+    expect scan(scanner, "a", 100).status() == 200
+    expect admin.get("/scanners").text_at("items.0.added_by") == ann_id
+  })
+}
+
+test "a new password or a logout ends a session" {
+  with_depot(admin => {
+    ann = add_supervisor(admin, "ann")
+    body =
+      json.object().put("password", password_of("ann")).put("new_password", "known to ann alone")
+    renewed = as_user("ann").with_login(ann.post("/password", body.finish()))
+    expect ann.get("/routes").status() == 401 and renewed.get("/routes").status() == 200
+    expect renewed.post("/logout", "").status() == 204 and renewed.get("/routes").status() == 401
+    expect try_log_in("ann", "known to ann alone").status() == 200
   })
 }
