@@ -1,4 +1,5 @@
 // These tests run the real server beside an empty database, on a simulated network and clock.
+import csv
 import json
 import keys { FakeKeys }
 import tasks
@@ -239,6 +240,28 @@ test "a supervisor sees the routes, their cages, and what's in each" {
     expect shown.json_at("is_sealed") == "false" and shown.text_at("parcels.1.barcode") == "c"
     expect outcome(admin.get("/routes/north/cages/3")) == "404 unknown_cage"
     expect outcome(admin.get("/routes/west/cages")) == "404 unknown_route"
+  })
+}
+
+test "a manifest downloads as CSV that's safe to open in a spreadsheet" {
+  with_depot(admin => {
+    for (barcode, grams) in [("007", 100), ("=1+1", 20), (`a,"b`, 3)] {
+      _ = scan(admin, barcode, grams)
+    }
+
+    expect outcome(admin.get("/routes/north/cages/1/manifest.csv")) == "409 not_sealed"
+    move_clock(9h)
+    _ = seal(admin, 1)
+
+    file = admin.get("/routes/north/cages/1/manifest.csv")
+    expect file.header("content-disposition").contains("manifest-north-1.csv")
+    expect csv.rows(file.body.trim_prefix("\u{feff}"), ',').map(cells => cells.join("|")) == [
+      "route|cage|sealed_at|barcode|parcels|grams",
+      "north|1|2027-03-01T18:00:00.000Z|'007|1|100",
+      "north|1|2027-03-01T18:00:00.000Z|'=1+1|1|20",
+      `north|1|2027-03-01T18:00:00.000Z|a,"b|1|3`,
+      "north|1|2027-03-01T18:00:00.000Z|Cage total|3|123",
+    ]
   })
 }
 

@@ -1,10 +1,12 @@
 // A supervisor looks over a route's cages, seals them, and reads their manifests.
+import csv
 import error
 import format
 import json { Json }
 import sql { Row }
 import server/db { Page, Tx }
 import server/http
+import server/sheets
 import server/verbs { Verbs }
 import ./access { Supervisor }
 import ./cages { Grams, Manifest, Sealer }
@@ -15,6 +17,7 @@ pub fn add_routes(edit router: http.Router<Text>) {
   router.query("GET /routes/:route/cages", list_cages)
   router.query("GET /routes/:route/cages/:number", show_cage)
   router.query("GET /routes/:route/cages/:number/manifest", show_manifest)
+  router.query("GET /routes/:route/cages/:number/manifest.csv", download_manifest)
 
   // Sealing again gives the same manifest, so there's no need to store the reply.
   router.change("POST /routes/:route/cages/:number/seal", seal, key: :ignored)
@@ -110,6 +113,23 @@ fn seal(_: Supervisor, edit tx: Tx, route: RouteCode, number: Int) -> http.Respo
 
 fn show_manifest(_: Supervisor, edit tx: Tx, route: RouteCode, number: Int) -> ManifestView {
   manifest_of(edit tx, route, number)
+}
+
+// The sheet is for a spreadsheet, which mustn't run a barcode as a formula or drop its zeros.
+fn download_manifest(_: Supervisor, edit tx: Tx, route: RouteCode, number: Int) -> http.Response {
+  manifest = manifest_of(edit tx, route, number)
+  sealed_at = "{manifest.sealed_at}"
+
+  var sheet = csv.Writer.for_people(',', [:words, :general, :general, :words, :general, :general])
+  sheet.write_row(["route", "cage", "sealed_at", "barcode", "parcels", "grams"])
+  for line in manifest.parcels {
+    sheet.write_row([route, "{number}", sealed_at, line.barcode, "1", "{line.grams}"])
+  }
+
+  // No barcode has a space, so this can't be taken for a parcel.
+  (count, grams) = ("{manifest.parcel_count}", "{manifest.total_grams}")
+  sheet.write_row([route, "{number}", sealed_at, "Cage total", count, grams])
+  sheets.download("manifest-{route}-{number}.csv", sheet)
 }
 
 fn manifest_of(edit tx: Tx, route: RouteCode, number: Int) -> ManifestView {
