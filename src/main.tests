@@ -475,3 +475,167 @@ test "a new password or a logout ends a session" {
     expect try_log_in("ann", "known to ann alone").status() == 200
   })
 }
+
+// ## A plain model
+// It's written from SPEC.md and NOTES.md, and calls nothing of the server's.
+
+type Code = north | south
+type Label = a | b | c | d | e | f | g | h
+type Hundreds = Int where 1 <= it <= 11
+type Few = Int where 1 <= it <= 3
+
+type Step =
+  | scan(Label, Hundreds, Code)
+  | move(Label, Code)
+  | take_out(Label)
+  | seal(Code, Few)
+  | set_caps(Code, Hundreds, Few)
+  | depart
+
+type Steps = List<Step> where it.size <= 24
+
+data ModelCage {
+  route: Code,
+  number: Int,
+  max_grams: Int,
+  max_parcels: Int,
+  is_sealed: Bool = false,
+  parcels: List<(Label, Int)> = [],
+}
+
+data Model {
+  caps: Map<Code, (Int, Int)> = Map.of_pairs([(Code.north, (1_000, 3)), (Code.south, (1_000, 3))]),
+  cages: List<ModelCage> = [],
+}
+
+fn ModelCage.grams(self) -> Int { @parcels.sum(parcel => parcel.1) }
+fn ModelCage.name(self) -> Text { "{@route} {@number}" }
+
+// Returns the index of the parcel's cage, and the parcel's weight.
+fn Model.find(self, label: Label) -> (Int, Int)? {
+  for index, cage in @cages {
+    for (held, grams) in cage.parcels {
+      if held == label { return (index, grams) }
+    }
+  }
+
+  none
+}
+
+fn Model.add(edit self, label: Label, grams: Int, route: Code) -> Text? {
+  if @cages.find_last_where(cage => cage.route == route and not cage.is_sealed) is some(index) {
+    edit cage = @cages[index]
+    if cage.grams() + grams <= cage.max_grams and cage.parcels.size + 1 <= cage.max_parcels {
+      cage.parcels.push((label, grams))
+      return cage.name()
+    }
+  }
+
+  (max_grams, max_parcels) = @caps[route]
+  if grams > max_grams { return none }
+  number = @cages.count(cage => cage.route == route) + 1
+  @cages.push(ModelCage { route, number, max_grams, max_parcels, parcels: [(label, grams)] })
+  "{route} {number}"
+}
+
+// Returns what `send` should.
+fn Model.apply(edit self, step: Step) -> Text {
+  match step {
+    :scan(label, hundreds, route) => {
+      (index, grams) =
+        @find(label) else return @add(label, hundreds * 100, route) else "422 too_heavy"
+      cage = @cages[index]
+      if cage.is_sealed { return "409 sealed" }
+      if cage.route == route and grams == hundreds * 100 {
+        cage.name()
+      } else {
+        "409 already_caged"
+      }
+    }
+    :move(label, route) => {
+      (index, grams) = @find(label) else return "404 unknown_parcel"
+      if @cages[index].is_sealed { return "409 sealed" }
+      if @cages[index].route == route { return @cages[index].name() }
+      name = @add(label, grams, route) else return "422 too_heavy"
+      @cages[index].parcels.retain(parcel => parcel.0 != label)
+      name
+    }
+    :take_out(label) => {
+      (index, _) = @find(label) else return "404 unknown_parcel"
+      if @cages[index].is_sealed { return "409 sealed" }
+      @cages[index].parcels.retain(parcel => parcel.0 != label)
+      "done"
+    }
+    :seal(route, number) => {
+      index = @cages.find_where(cage => cage.route == route and cage.number == number)
+        else return "404 unknown_cage"
+      @cages[index].is_sealed = true
+      @cages[index].name()
+    }
+    :set_caps(route, hundreds, count) => {
+      @caps[route] = (hundreds * 100, count)
+      "done"
+    }
+    :depart => {
+      for edit cage in @cages { cage.is_sealed = true }
+      "done"
+    }
+  }
+}
+
+// A line for each parcel and each manifest, as `stored_lines` gives them.
+fn Model.lines(self) -> List<Text> {
+  var lines = List<Text>()
+  for cage in @cages {
+    for (label, grams) in cage.parcels { lines.push("{cage.name()} has {label} of {grams}") }
+    if cage.is_sealed {
+      lines.push("{cage.name()} lists {cage.parcels.size} of {cage.grams()}")
+    }
+  }
+
+  lines.sorted()
+}
+
+fn stored_lines() -> List<Text> {
+  rows = test_db.rows("""
+    select concat_ws(' ', route, cage, 'has', barcode, 'of', grams) from parcel
+    union all
+    select concat_ws(' ', route, cage, 'lists', parcel_count, 'of', total_grams) from manifest
+    """)
+
+  rows.map(cells => cells[0] else panic("concat_ws is never null")).sorted()
+}
+
+fn send(client: TestClient, step: Step) -> Text {
+  match step {
+    :scan(label, hundreds, route) => outcome(scan(client, label.name, hundreds * 100, route.name))
+    :move(label, route) => outcome(move(client, label.name, route.name))
+    :take_out(label) => {
+      reply = take_out(client, label.name)
+      if reply.status() == 204 { "done" } else { outcome(reply) }
+    }
+    :seal(route, number) => outcome(seal(client, number, route.name))
+    :set_caps(route, hundreds, count) => {
+      expect put_route(client, route.name, hundreds * 100, count).status() == 200
+      "done"
+    }
+    :depart => {
+      move_clock(day)
+      wait(3s)
+      "done"
+    }
+  }
+}
+
+test "the server agrees with a plain list of cages" (steps: Steps) {
+  set_time_limit(5m)
+  with_depot(admin => {
+    // Start with parcels in three cages, so that most steps have something to act on.
+    opening: [Step] = [:scan(:a, 6, :north), :scan(:b, 5, :north), :scan(:c, 2, :south)]
+    var model = Model {}
+    for step in opening + steps {
+      expect send(admin, step) == model.apply(step)
+      expect stored_lines() == model.lines()
+    }
+  })
+}
