@@ -1,6 +1,7 @@
 // Parcel Cage Closer puts scanned parcels in their routes' cages, and seals cages into manifests.
 // Any number of copies can share the database. NOTES.md lists the rules that must always hold.
 
+import backoff
 import cores
 import settings
 import system
@@ -28,6 +29,21 @@ fn add_routes(edit router: http.Router<Text>) {
   router.health("/healthz", () => true)
 }
 
+// A connection that drops here shouldn't stop the server from starting. Each name is only ever
+// added once, so it's safe to try again even if the last try may have been saved.
+fn add_admin() {
+  backoff.retry(
+    () => members.add_admin_from_env(
+      "ADMIN_NAME",
+      "ADMIN_PASSWORD",
+      access.accounts,
+      access.admin_role,
+    ),
+    should_retry: e => e.status >= 500 and e.cause is not :setting,
+    max_attempts: 8,
+  )
+}
+
 fn main() {
   system.private_file_modes()
   host = settings.host("HOST") else "127.0.0.1"
@@ -44,9 +60,7 @@ fn main() {
 
   account.reserve_hash_memory()
   session.bearer_only()
-  with Db = opened {
-    members.add_admin_from_env("ADMIN_NAME", "ADMIN_PASSWORD", access.accounts, access.admin_role)
-  }
+  with Db = opened { add_admin() }
 
   cores.each(config.core_count(port), _ => {
     with Db = opened, session.Sessions = session_sql.in_db() {

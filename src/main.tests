@@ -3,7 +3,9 @@ import csv
 import json
 import keys { FakeKeys }
 import tasks
+import server/access_test { Customer }
 import server/db { Schema }
+import server/request_search
 import server/scenarios {
   Reply, TestClient, anonymous, as_user, becomes_true, consistently, day, kill, move_clock, start,
   wait,
@@ -474,6 +476,112 @@ test "a new password or a logout ends a session" {
     expect renewed.post("/logout", "").status() == 204 and renewed.get("/routes").status() == 401
     expect try_log_in("ann", "known to ann alone").status() == 200
   })
+}
+
+// ## Failures
+// `simulate` runs a test many times, each with a different crash, lost reply or order of tasks.
+
+fn scan_b_and_move_a(client: TestClient) -> List<Reply> {
+  tasks.map_index(2, i => if i == 0 { scan(client, "b", 600) } else { move(client, "a", "north") })
+}
+
+test "whatever fails, a scan and a move that are sent again leave each parcel in one cage" {
+  set_time_limit(5m)
+  with_depot(admin => {
+    _ = scan(admin, "a", 600, "south")
+    first = simulate(() => scan_b_and_move_a(admin))
+    again = scan_b_and_move_a(admin)
+
+    expect again.map(reply => outcome(reply)).sorted() == ["north 1", "north 2"]
+    for i, reply in first {
+      if reply.end is :status(200) { expect outcome(reply) == outcome(again[i]) }
+    }
+
+    expect stored_lines()
+      == ["{outcome(again[0])} has b of 600", "{outcome(again[1])} has a of 600"].sorted()
+  })
+}
+
+fn pass_departure() {
+  move_clock(9h)
+  wait(3s)
+}
+
+// Without `replay`, `simulate` chooses the faults.
+fn depart_with_faults(replay: Str? = none) {
+  with_depot(admin => {
+    for barcode in ["a", "b"] { _ = scan(admin, barcode, 600) }
+    if replay is some(faults) {
+      simulate(replay: faults, pass_departure)
+    } else {
+      simulate(pass_departure)
+    }
+
+    expect becomes_true(
+      5m,
+      () => stored_lines() == [
+        "north 1 has a of 600",
+        "north 1 lists 1 of 600",
+        "north 2 has b of 600",
+        "north 2 lists 1 of 600",
+      ],
+    )
+  })
+}
+
+test "whatever fails, a departure seals each of its cages" {
+  set_time_limit(5m)
+  depart_with_faults()
+}
+
+test "the server starts even if its connection is reset as it adds the admin" {
+  depart_with_faults(
+    "random_fault(step, 1), random_fault(step, 4), random_fault(step, 8), random_fault(step, 13), random_fault(step, 15), order(4096808000), dice(1024202)"
+  )
+}
+
+test "a scan that's sent again under its key doesn't put back a parcel that was taken out" {
+  with_depot(admin => {
+    scanner = add_scanner(admin, "dock 1").with_header("idempotency-key", "k")
+    expect outcome(scan(scanner, "a", 100)) == "north 1"
+    expect take_out(admin, "a").status() == 204
+    expect scan(scanner, "a", 100).status() == 409
+    expect stored_lines().is_empty()
+  })
+}
+
+// ## Every route
+// These find each route by themselves, including any that's added later.
+
+fn set_up_shift(name: Str) -> Customer {
+  admin = log_in("admin")
+  supervisor = add_supervisor(admin, name)
+  scanner = add_scanner(supervisor, "{name}'s scanner")
+  (first, second) = ("{name}-1", "{name}-2")
+  for code in [first, second] { _ = put_route(supervisor, code, max_parcels: 2) }
+  for i in 0..4 { _ = scan(scanner, "{name}-parcel-{i}", 400, first) }
+  _ = seal(supervisor, 1, first)
+  _ = manifest(supervisor, 1, first)
+  _ = look_up(scanner, "{name}-parcel-2")
+  _ = move(scanner, "{name}-parcel-2", second)
+  _ = take_out(scanner, "{name}-parcel-3")
+
+  Customer {
+    people: [supervisor, scanner],
+    staff: [admin],
+    staff_only: ["/supervisors/*"],
+    refused: [(scanner, "/* except /scans /moves /removals /parcels /login /healthz")],
+  }
+}
+
+test "each route lets in only those whom it's for" {
+  set_time_limit(5m)
+  access_test.run(with_server, set_up_shift, [:shared("/*")])
+}
+
+test "no sequence of requests gets a 500" (seed: request_search.Seed) {
+  set_time_limit(5m)
+  request_search.run(with_server, seed, set_up_shift)
 }
 
 // ## A plain model
