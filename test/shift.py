@@ -1,0 +1,155 @@
+#!/usr/bin/env python3
+# Runs a shift against two copies of the built server, which share one database. It needs the
+# program's path in PROGRAM, a free port in PORT, and an empty database in DATABASE_URL.
+import csv
+import http.client
+import io
+import json
+import os
+import random
+import socket
+import subprocess
+import time
+from concurrent.futures import ThreadPoolExecutor
+from datetime import datetime, timedelta, timezone
+
+PORTS = [int(os.environ["PORT"]), int(os.environ["PORT"]) + 1]
+PASSWORD = "a long password for the admin"
+MAX_GRAMS, MAX_PARCELS, MAX_BARCODE = 1_000_000_000, 2_000, 200
+
+
+def start(port):
+    settings = {"PORT": str(port), "ADMIN_NAME": "admin", "ADMIN_PASSWORD": PASSWORD}
+    with open(f"server-{port}.log", "a") as log:
+        server = subprocess.Popen([os.environ["PROGRAM"]], env=os.environ | settings, stderr=log)
+    servers.append(server)
+    while server.poll() is None:
+        try:
+            return socket.create_connection(("127.0.0.1", port)).close()
+        except ConnectionRefusedError:
+            time.sleep(0.05)
+    raise AssertionError("the server didn't start")
+
+
+def send(token, method, path, body=None):
+    """Calls either copy, and returns the status and the body's text."""
+    headers = {"Content-Type": "application/json"}
+    if token:
+        headers["Authorization"] = f"Bearer {token}"
+    connection = http.client.HTTPConnection("127.0.0.1", random.choice(PORTS), timeout=60)
+    connection.request(method, path, None if body is None else json.dumps(body), headers)
+    response = connection.getresponse()
+    text = response.read().decode("utf-8-sig")
+    connection.close()
+    return response.status, text
+
+
+def call(token, method, path, body=None):
+    status, text = send(token, method, path, body)
+    assert status in (200, 201), (path, status, text)
+    return json.loads(text)
+
+
+def put_route(code, max_grams, max_parcels, leaves_in=timedelta(hours=12)):
+    time_of_day = (datetime.now(timezone.utc) + leaves_in).strftime("%H:%M:%S.%f")[:-3]
+    caps = {"max_grams": max_grams, "max_parcels": max_parcels}
+    settings = caps | {"departure_time": time_of_day, "time_zone": "UTC"}
+    return call(admin, "PUT", f"/routes/{code}", settings)
+
+
+def scan(barcode, grams, route):
+    return call(scanner, "POST", "/scans", {"barcode": barcode, "grams": grams, "route": route})
+
+
+def depart(code):
+    """Brings the route's truck forward, and waits until it has left."""
+    # On a busy machine the time may have passed before it's saved, and would then mean tomorrow.
+    for seconds in [1, 5, 30]:
+        route = put_route(code, 1, 1, leaves_in=timedelta(seconds=seconds))
+        leaves_at = datetime.fromisoformat(route["next_departure"].replace("Z", "+00:00"))
+        if leaves_at < datetime.now(timezone.utc) + timedelta(hours=1):
+            break
+    deadline = time.monotonic() + 120
+    while call(admin, "GET", f"/routes/{code}/cages?status=open&limit=1")["items"]:
+        assert time.monotonic() < deadline, "the departure left a cage open"
+        time.sleep(0.2)
+
+
+def manifests(code):
+    newest = call(admin, "GET", f"/routes/{code}/cages?limit=1")["items"][0]["cage"]
+    return [call(admin, "GET", f"/routes/{code}/cages/{n}/manifest") for n in range(1, newest + 1)]
+
+
+def at_once(work, count):
+    with ThreadPoolExecutor(12) as pool:
+        return list(pool.map(work, range(count)))
+
+
+def scans_moves_and_seals_race():
+    codes = ["north", "south", "east"]
+    for code in codes:
+        put_route(code, 20_000, 8)
+
+    def sort_parcel(n):
+        dice = random.Random(n)
+        place = scan(f"race-{n}", dice.randint(1, 5_000), dice.choice(codes))
+        if n % 10 == 0:
+            call(admin, "POST", f"/routes/{place['route']}/cages/{place['cage']}/seal")
+        if n % 3 == 0:
+            wanted = {"barcode": place["barcode"], "route": dice.choice(codes)}
+            status, text = send(scanner, "POST", "/moves", wanted)
+            if status == 200:
+                place = json.loads(text)
+            else:
+                assert (status, json.loads(text)["code"]) == (409, "sealed"), text
+        return place["barcode"], place["grams"], place["route"], place["cage"]
+
+    told = at_once(sort_parcel, 600)
+    listed = []
+    for code in codes:
+        depart(code)
+        for manifest in manifests(code):
+            parcels = manifest["parcels"]
+            assert manifest["total_grams"] == sum(parcel["grams"] for parcel in parcels) <= 20_000
+            assert manifest["parcel_count"] == len(parcels) <= 8
+            listed += [(p["barcode"], p["grams"], code, manifest["cage"]) for p in parcels]
+    assert sorted(listed) == sorted(told)
+
+
+def largest_cage():
+    put_route("largest", MAX_GRAMS, MAX_PARCELS)
+    grams = MAX_GRAMS // MAX_PARCELS
+    barcodes = [f"P{n}".ljust(MAX_BARCODE, "x") for n in range(MAX_PARCELS)]
+    places = at_once(lambda n: scan(barcodes[n], grams, "largest"), MAX_PARCELS)
+    assert {place["cage"] for place in places} == {1}
+    assert scan("one-more", 1, "largest")["cage"] == 2
+
+    assert call(scanner, "POST", "/moves", {"barcode": barcodes[0], "route": "largest"})["cage"] == 1
+    assert len(call(admin, "GET", "/routes/largest/cages/1")["parcels"]) == MAX_PARCELS
+    assert call(admin, "POST", "/routes/largest/cages/1/seal")["total_grams"] == MAX_GRAMS
+    status, text = send(admin, "GET", "/routes/largest/cages/1/manifest.csv")
+    *rows, total = csv.DictReader(io.StringIO(text))
+    assert status == 200 and [row["barcode"] for row in rows] == sorted(barcodes)
+    assert (int(total["parcels"]), int(total["grams"])) == (MAX_PARCELS, MAX_GRAMS)
+
+
+def many_cages_leave_together():
+    put_route("singles", 1_000, 1)
+    at_once(lambda n: scan(f"single-{n}", 1_000, "singles"), 2_000)
+    depart("singles")
+    assert call(admin, "GET", "/routes/singles/cages/2000/manifest")["sealed_by"] == "departure"
+
+
+servers = []
+try:
+    for port in PORTS:
+        start(port)
+    admin = call(None, "POST", "/login", {"name": "admin", "password": PASSWORD})["token"]
+    scanner = call(admin, "POST", "/scanners", {"name": "dock 1", "password": PASSWORD})["key"]
+    for part in [scans_moves_and_seals_race, largest_cage, many_cages_leave_together]:
+        began = time.monotonic()
+        part()
+        print(f"{part.__name__}: {time.monotonic() - began:.1f} s")
+finally:
+    for server in servers:
+        server.kill()
