@@ -22,3 +22,7 @@
 - If the clocks show the departure time twice, the truck leaves at the first. If they skip it, it leaves as much later as they jumped.
 - A cage whose parcels have all been moved out stays open, and is sealed like any other, with an empty manifest.
 - A scanner's key goes on working after the supervisor who added it is removed.
+- Barcodes and route codes are compared exactly, so upper and lower case differ.
+- A move to the route that a parcel is already on leaves it in its cage.
+- Routes, cages and manifests are never deleted.
+- The CSV ends with a row whose barcode is "Cage total". It has a ' before any barcode or route code that a spreadsheet would run or change, so a program should read the JSON instead.

@@ -1,3 +1,70 @@
 # Parcel Cage Closer
 
-An HTTP service on Postgres that assigns scanned parcels to route cages, and seals cages into manifests.
+An HTTP service for a parcel depot, which keeps its data in Postgres. Handheld scanners send each parcel's barcode, weight and route. The service puts it in that route's current cage, or opens a new one if it would go over the weight or count cap. A supervisor or the route's daily departure seals a cage, which makes its manifest. NOTES.md has the rules, and the open questions about them.
+
+## Running it
+
+Build it with `stet build`, and give it an empty database on Postgres 14 or later. It creates its tables, and any number of copies can share them.
+
+    export DATABASE_URL=postgres://depot@localhost/depot
+    export ADMIN_NAME=admin ADMIN_PASSWORD='choose a long one'
+    tmp/main
+
+The admin is added the first time that name is seen. HOST and PORT default to 127.0.0.1 and 8080, and HOSTS lists the names that a deployed server answers to. To try it without a database of your own, leave DATABASE_URL unset and run `kit/bin/with-database tmp/main`.
+
+In another shell, log in, set up a route and a scanner, scan a parcel, and seal its cage:
+
+    url=127.0.0.1:8080
+    field() { python3 -c "import json, sys; print(json.load(sys.stdin)['$1'])"; }
+
+    token=$(curl -s $url/login --json '{"name": "admin", "password": "choose a long one"}' | field token)
+    curl -X PUT $url/routes/north --oauth2-bearer $token \
+      --json '{"max_grams": 400000, "max_parcels": 80, "departure_time": "18:00", "time_zone": "Europe/London"}'
+    key=$(curl -s $url/scanners --oauth2-bearer $token --json '{"name": "dock 1", "password": "choose a long one"}' | field key)
+
+    curl $url/scans --oauth2-bearer $key --json '{"barcode": "JD0001", "grams": 2500, "route": "north"}'
+    # {"barcode":"JD0001","grams":2500,"route":"north","cage":1,"is_new_cage":true}
+
+    curl -X POST $url/routes/north/cages/1/seal --oauth2-bearer $token
+    curl $url/routes/north/cages/1/manifest.csv --oauth2-bearer $token
+
+## The API
+
+Bodies are JSON, and a session's token or a scanner's key is sent as a bearer token. The admin is also a supervisor, and a supervisor may do all that a scanner may.
+
+| Who | Call | What it does |
+|-|-|-|
+| Scanner | `POST /scans` `{barcode, grams, route}` | Says which cage the parcel goes in. Each route numbers its cages from 1 |
+| Scanner | `POST /moves` `{barcode, route}` | Moves a missorted parcel to that route, whose cage is picked as for a scan |
+| Scanner | `POST /removals` `{barcode}` | Takes a parcel out of its open cage, so that it can be scanned afresh |
+| Scanner | `GET /parcels?barcode=…` | Says where a parcel is |
+| Supervisor | `PUT /routes/:code` `{max_grams, max_parcels, departure_time, time_zone}` | Adds or changes a route. `GET /routes` lists them |
+| Supervisor | `GET /routes/:code/cages` | Lists cages with their totals, newest first. It takes `?status=open` or `sealed` |
+| Supervisor | `GET /routes/:code/cages/:number` | Shows a cage and its parcels |
+| Supervisor | `POST /routes/:code/cages/:number/seal` | Seals a cage, and replies with its manifest |
+| Supervisor | `GET /routes/:code/cages/:number/manifest` | Shows a sealed cage's manifest. `manifest.csv` downloads it for a spreadsheet |
+| Supervisor | `POST /scanners` `{name, password}` | Takes the supervisor's own password, and shows the scanner's `key`, once. `GET /scanners` lists them, and `DELETE /scanners/:id` ends a key |
+| Supervisor | `POST /password` `{password, new_password}`, `POST /logout` | Changes their password, or ends their session |
+| Admin | `POST /supervisors` `{name, password}` | Adds a supervisor. `GET /supervisors` lists them, and `DELETE /supervisors/:id` removes one |
+| Anyone | `POST /login` `{name, password}`, `GET /healthz` | Replies with a `token`, or says whether the server is up |
+
+- **A refusal** is `{"error", "code"}`. The depot's codes are 404 `unknown_route`, `unknown_cage` and `unknown_parcel`, 409 `already_caged`, `sealed` and `not_sealed`, and 422 `too_heavy`.
+- **Sending again is safe.** The same scan or move gets the same cage, or `sealed` once that's sealed, and a second seal gets the same manifest. A scan of a caged parcel with another route or weight gets `already_caged`. So that a late retry can't undo somebody's move or removal, send an `idempotency-key` header.
+- **A list** has up to 100 `items`. Pass its `next` as `?after=` for more.
+- **Sizes.** A barcode is 1 to 200 ASCII characters with no white space, and a route's code is 1 to 32 letters, digits, hyphens and underscores. A weight is 1 to 1,000,000,000 grams, and a count cap is 1 to 2,000.
+
+## What's proved, and what's only tested
+
+Cages, parcels and manifests are only written by `update` in src/depot.stet. It's proved of every change that goes through it, given cages that kept these rules before:
+- No cage goes over its weight cap or its count cap, or has its caps changed.
+- A sealed cage's parcels and manifest never change.
+- A sealed cage has a manifest, whose totals are the sum of its parcels' weights and their count.
+- No parcel ends up in two of the cages that the change loaded. For all other cages, the database's primary key on the barcode refuses it.
+
+It's proved in src/cages.stet, of the cages that it's given:
+- Placing or moving a parcel puts it in one cage, at its own weight, and loses or moves no other parcel.
+- Placing opens a new cage only if the current one can't take the parcel, and refuses a new parcel only if an empty cage couldn't either.
+
+The caps and the totals are also checked before each change is saved.
+
+These are only tested: finding the current cage and a parcel's cage; locking, loading and saving; that replies and the CSV show what was saved; when trucks leave, and that this seals their cages; and who may call what. The tests compare the server with a plain model, race requests, and inject crashes and lost replies. test/shift.py races two real copies, and fills the largest cage.
