@@ -382,7 +382,7 @@ test "a request that gets in ahead of the job finds that the truck has left" {
   with_depot(admin => {
     _ = scan(admin, "a", 100)
     _ = scan(admin, "b", 100, "south")
-    move_clock(9h)
+    get_ahead_of_job()
     match each(0..5) {
       0 => expect outcome(scan(admin, "c", 100)) == "north 2"
       1 => expect outcome(move(admin, "a", "south")) == "409 sealed"
@@ -393,6 +393,39 @@ test "a request that gets in ahead of the job finds that the truck has left" {
 
     expect becomes_true(5s, () => manifest(admin, 1).status() == 200)
     expect manifest(admin, 1).json_at("parcels") == `[{"barcode":"a","grams":100}]`
+  })
+}
+
+// The two routes' codes decide which is locked first, so this moves a parcel each way.
+fn either_way() -> (Text, Text) { each(("north", "south"), ("south", "north")) }
+
+// Moves the clock past 18:00, and makes sure that the job hasn't noticed yet.
+fn get_ahead_of_job() {
+  move_clock(9h)
+  expect test_db.rows("select cage from manifest").is_empty()
+}
+
+test "a move ahead of the job can't take a parcel off a truck that has left" {
+  (from, to) = either_way()
+  with_depot(admin => {
+    _ = put_route(admin, to, departure_time: "23:00")
+    _ = scan(admin, "a", 100, from)
+    get_ahead_of_job()
+    expect outcome(move(admin, "a", to)) == "409 sealed"
+    expect becomes_true(5s, () => manifest(admin, 1, from).status() == 200)
+    expect manifest(admin, 1, from).json_at("parcels") == `[{"barcode":"a","grams":100}]`
+  })
+}
+
+test "a move ahead of the job can't put a parcel on a truck that has left" {
+  (from, to) = either_way()
+  with_depot(admin => {
+    _ = put_route(admin, from, departure_time: "23:00")
+    _ = scan(admin, "a", 100, from)
+    _ = scan(admin, "b", 100, to)
+    get_ahead_of_job()
+    expect outcome(move(admin, "a", to)) == "{to} 2"
+    expect manifest(admin, 1, to).json_at("parcels") == `[{"barcode":"b","grams":100}]`
   })
 }
 
