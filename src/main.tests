@@ -429,6 +429,67 @@ test "a move ahead of the job can't put a parcel on a truck that has left" {
   })
 }
 
+// Holds the route's lock from before 18:00 until after it, as a slow change would. Meanwhile it
+// calls `request` with each index, a little apart, so that they queue in that order.
+fn queue_over_departure(
+  code: Str,
+  count: Size,
+  request: concurrent fn(Int) -> Reply,
+) -> List<Reply> {
+  (_, replies) = tasks.all(
+    () => with db.Pool = db.new_pool(), db.Db = test_db.of_scene() {
+      db.transaction_no_retry(tx => {
+        _ = tx.find_for_update<routes.Route>(access.routes(), code)
+        _ = tasks.sleep(500ms * (count + 1))
+        move_clock(9h)
+      })
+    },
+    () => tasks.map_index(count, i => {
+      _ = tasks.sleep(500ms * (i + 1))
+      request(i)
+    }),
+  )
+
+  replies
+}
+
+test "a move that waits for a lock until its truck has left is refused" {
+  (from, to) = either_way()
+  with_depot(admin => {
+    _ = scan(admin, "a", 100, from)
+    replies = queue_over_departure(each(from, to), 1, _ => move(admin, "a", to))
+    expect outcome(replies[0]) == "409 sealed"
+  })
+}
+
+test "a route's change that waits for a lock doesn't send its truck off again" {
+  departure_time = each("18:00", "17:59")
+  with_depot(admin => {
+    _ = scan(admin, "a", 100)
+    replies = queue_over_departure("north", 2, i => {
+      if i == 0 {
+        scan(admin, "b", 100)
+      } else {
+        put_route(admin, "north", departure_time: departure_time)
+      }
+    })
+
+    expect outcome(replies[0]) == "north 2"
+    expect consistently(3s, () => manifest(admin, 2).status() == 409)
+    expect replies[1].text_at("next_departure") == "2027-03-02T{departure_time}:00.000Z"
+  })
+}
+
+test "new caps don't send a truck off again, even by a clock that's behind" {
+  with_depot(admin => {
+    get_ahead_of_job()
+    _ = scan(admin, "a", 100)
+    move_clock(-5m)
+    expect put_route(admin, "north", max_grams: 500).text_at("next_departure")
+      == "2027-03-02T18:00:00.000Z"
+  })
+}
+
 test "open cages wait for a truck that has been put back" {
   with_depot(admin => {
     _ = scan(admin, "a", 100)

@@ -60,13 +60,18 @@ fn list_routes(_: Supervisor, edit tx: Tx, paging: Paging) -> Page<Route> {
 }
 
 fn put_route(_: Supervisor, edit tx: Tx, code: RouteCode, new: Settings) -> Route {
-  // Read this first. A departure that fell between the lock and a later reading would be skipped.
+  locked = lock_row(edit tx, code)
   now = Clock.now()
+  var next_departure = schedule.next_departure(new.departure_time, new.time_zone, now)
+  if locked is some(earlier) {
+    // A new time mustn't call back a truck that has left.
+    route = catch_up(edit tx, earlier, now)
 
-  // A new time mustn't call back a truck that has left.
-  _ = lock_if_found(edit tx, code)
+    // Nor may the same time send it off twice, if this server's clock is behind another's.
+    is_same_time = route.departure_time == new.departure_time and route.time_zone == new.time_zone
+    if is_same_time { next_departure = route.next_departure }
+  }
 
-  next_departure = schedule.next_departure(new.departure_time, new.time_zone, now)
   row.required(tx.execute_one<Route>("""
     insert into {access.routes()}
       (code, max_grams, max_parcels, departure_time, time_zone, next_departure)
@@ -87,25 +92,30 @@ fn put_route(_: Supervisor, edit tx: Tx, code: RouteCode, new: Settings) -> Rout
 // current still is when it commits. If the truck is due, this first seals its cages, so no parcel
 // goes in or out after the departure time, however late the job is.
 pub fn lock(edit tx: Tx, code: Str) -> Route {
-  lock_if_found(edit tx, code) else fail unknown_route()
+  route = lock_known(edit tx, code)
+  catch_up(edit tx, route, Clock.now())
 }
 
-fn lock_if_found(edit tx: Tx, code: Str) -> Route? {
-  route = try tx.find_for_update<Route>(access.routes(), code)
-  if route.next_departure <= Clock.now() { depart(edit tx, route) } else { route }
+// Like `lock` for both routes, and returns `to`. It takes them in the order of their codes, so that
+// moves in opposite directions don't wait for each other.
+pub fn lock_for_move(edit tx: Tx, from: Str, to: Str) -> Route {
+  if from == to { return lock(edit tx, to) }
+  first = lock_known(edit tx, if from < to { from } else { to })
+  second = lock_known(edit tx, if from < to { to } else { from })
+  (source, destination) = if from < to { (first, second) } else { (second, first) }
+
+  // The first route's truck may have left while this waited for the second lock.
+  now = Clock.now()
+  _ = catch_up(edit tx, source, now)
+  catch_up(edit tx, destination, now)
 }
+
+fn lock_known(edit tx: Tx, code: Str) -> Route { lock_row(edit tx, code) else fail unknown_route() }
+
+fn lock_row(edit tx: Tx, code: Str) -> Route? { tx.find_for_update<Route>(access.routes(), code) }
 
 fn unknown_route() -> error.Error {
   error.new(404, "There's no such route.", code: "unknown_route")
-}
-
-// Locks both routes, and returns `to`. It takes them in the order of their codes, so that moves in
-// opposite directions don't wait for each other.
-pub fn lock_for_move(edit tx: Tx, from: Str, to: Str) -> Route {
-  if from < to { _ = lock(edit tx, from) }
-  destination = lock(edit tx, to)
-  if to < from { _ = lock(edit tx, from) }
-  destination
 }
 
 // ## Departures
@@ -114,10 +124,19 @@ fn run_departures() {
   jobs_sql.times(access.routes_for_job(), "next_departure", key: "code").when_due(depart_on_time)
 }
 
-fn depart_on_time(_: Text, edit tx: Tx, code: Str) { _ = depart(edit tx, find(edit tx, code)) }
+fn depart_on_time(_: Text, edit tx: Tx, code: Str) {
+  route = find(edit tx, code)
 
-// Seals all of a locked route's open cages, and returns it with its next departure.
-fn depart(edit tx: Tx, route: Route) -> Route {
+  // This server's clock may be behind the one that found the truck to be due.
+  _ = catch_up(edit tx, route, max(Clock.now(), route.next_departure))
+}
+
+// If a locked route's truck is due, seals all of its open cages. Returns it with its next
+// departure. Read `now` once all of the change's routes are locked, since a truck may leave during
+// the wait.
+fn catch_up(edit tx: Tx, route: Route, now: Moment) -> Route {
+  if now < route.next_departure { return route }
+
   open = tx.all<CageId>(
     "select route, number from {access.cages()} where route = {route.code} and not is_sealed"
   )
@@ -129,9 +148,7 @@ fn depart(edit tx: Tx, route: Route) -> Route {
     )
   }
 
-  // This server's clock may be behind the one that found the truck to be due.
-  after = max(Clock.now(), route.next_departure)
-  next_departure = schedule.next_departure(route.departure_time, route.time_zone, after)
+  next_departure = schedule.next_departure(route.departure_time, route.time_zone, now)
   departed = Route { ..route, next_departure }
   tx.save(access.routes(), route, departed)
   departed
