@@ -2,6 +2,7 @@
 import server/api_keys_sql
 import server/db
 import server/db_group
+import server/db_rules
 import server/idempotency_sql
 import server/jobs_sql
 import server/members_sql
@@ -80,5 +81,40 @@ pub Migrations is db.Schema {
           added_at timestamptz not null default now())
         """,
     ),
+    // The rest keep a sealed cage as it is, whoever writes to it. This one isn't a `db_rules` rule,
+    // since one that reads another table makes a scan a quarter slower, or worse. `for share` makes
+    // it wait for a seal that hasn't been committed yet.
+    db.step(
+      "keep_sealed_parcels",
+      """
+        create function keep_sealed_parcels() returns trigger
+        language plpgsql set search_path from current as $$
+        begin
+          if tg_op = 'TRUNCATE'
+            or (select is_sealed from cage where route = old.route and number = old.cage for share)
+            or (select is_sealed from cage where route = new.route and number = new.cage for share)
+          then
+            raise 'a sealed cage''s parcels are final' using constraint = 'keep_sealed_parcels';
+          end if;
+          return null;
+        end $$;
+        create trigger keep_sealed_parcels after insert or update or delete on parcel
+          for each row execute function keep_sealed_parcels();
+        create trigger keep_all_parcels before truncate on parcel
+          execute function keep_sealed_parcels()
+        """,
+    ).ignorable(),
+    db_rules.on_update(
+      "cage_changes_only_by_sealing",
+      "cage",
+      """
+        not old.is_sealed
+          and new.route = old.route and new.number = old.number
+          and new.max_grams = old.max_grams and new.max_parcels = old.max_parcels
+        """,
+    ).ignorable(),
+    db_rules.on_delete("cage_is_never_deleted", "cage", "false").ignorable(),
+    db_rules.on_update("manifest_is_never_changed", "manifest", "false").ignorable(),
+    db_rules.on_delete("manifest_is_never_deleted", "manifest", "false").ignorable(),
   ]
 }
