@@ -304,6 +304,15 @@ test "a moved parcel keeps its weight, and leaves room behind" {
   })
 }
 
+test "a move says whether to fetch an empty cage" {
+  with_depot(admin => {
+    for barcode in ["a", "b"] { _ = scan(admin, barcode, 400) }
+    expect move(admin, "a", "south").json_at("is_new_cage") == "true"
+    expect move(admin, "a", "south").json_at("is_new_cage") == "false"
+    expect move(admin, "b", "south").json_at("is_new_cage") == "false"
+  })
+}
+
 test "a move that's refused leaves the parcel where it was" {
   with_depot(admin => {
     _ = put_route(admin, "bike", max_grams: 100)
@@ -405,13 +414,14 @@ fn get_ahead_of_job() {
   expect test_db.rows("select cage from manifest").is_empty()
 }
 
-test "a move ahead of the job can't take a parcel off a truck that has left" {
+test "a move or a scan ahead of the job can't take a parcel off a truck that has left" {
   (from, to) = either_way()
   with_depot(admin => {
     _ = put_route(admin, to, departure_time: "23:00")
     _ = scan(admin, "a", 100, from)
     get_ahead_of_job()
     expect outcome(move(admin, "a", to)) == "409 sealed"
+    expect outcome(scan(admin, "a", 100, to)) == "409 sealed"
     expect becomes_true(5s, () => manifest(admin, 1, from).status() == 200)
     expect manifest(admin, 1, from).json_at("parcels") == `[{"barcode":"a","grams":100}]`
   })
@@ -691,27 +701,64 @@ type Step =
   | move(Label, Code)
   | take_out(Label)
   | seal(Code, Few)
-  | set_caps(Code, Hundreds, Few)
-  | depart
+  // Its truck leaves that many hours after 9:30.
+  | set_route(Code, Hundreds, Few, leaves_after: Few)
+  | pass_hours(Few)  // The step after this one gets in ahead of the job.
+  | pass_day
 
 type Steps = List<Step> where it.size <= 24
+
+data ModelRoute { max_grams: Int, max_parcels: Int, departure_hour: Int }
+data ModelSeal { by: Text, at: Text }
 
 data ModelCage {
   route: Code,
   number: Int,
   max_grams: Int,
   max_parcels: Int,
-  is_sealed: Bool = false,
+  seal: ModelSeal? = none,
   parcels: List<(Label, Int)> = [],
 }
 
 data Model {
-  caps: Map<Code, (Int, Int)> = Map.of_pairs([(Code.north, (1_000, 3)), (Code.south, (1_000, 3))]),
+  routes: Map<Code, ModelRoute> = Map(),
   cages: List<ModelCage> = [],
+  hour: Int = 9,  // Counted from the start of 2027-03-01.
 }
 
 fn ModelCage.grams(self) -> Int { @parcels.sum(parcel => parcel.1) }
 fn ModelCage.name(self) -> Text { "{@route} {@number}" }
+fn ModelCage.is_sealed(self) -> Bool { @seal is not none }
+
+fn ModelCage.directions(self, label: Label, grams: Int, is_new_cage: Bool) -> Text {
+  json.object()
+    .put("barcode", label.name)
+    .put("grams", grams)
+    .put("route", @route.name)
+    .put("cage", @number)
+    .put("is_new_cage", is_new_cage)
+    .finish()
+}
+
+fn ModelCage.contents(self) -> Text {
+  lines = @parcels.sorted_by(parcel => parcel.0.name).map(((label, grams)) => {
+    json.object().put("barcode", label.name).put("grams", grams).finish()
+  })
+
+  "{@name()} has {@parcels.size} of {@grams()}: [{lines.join(",")}]"
+}
+
+fn ModelCage.manifest(self) -> Text {
+  seal = @seal else return "409 not_sealed"
+  "{@contents()}, sealed by {seal.by} at {seal.at}"
+}
+
+// Times are compared as far as the tens of minutes, since a scene's own steps take a little while.
+fn Model.time(self, tens_of_minutes: Int) -> Text {
+  time_text("{Moment.from_seconds(1_803_859_200) + 1h * @hour + 10m * tens_of_minutes}")
+}
+
+fn time_text(rfc_3339: Str) -> Text { rfc_3339.first_bytes(15) }
 
 // Returns the index of the parcel's cage, and the parcel's weight.
 fn Model.find(self, label: Label) -> (Int, Int)? {
@@ -725,19 +772,36 @@ fn Model.find(self, label: Label) -> (Int, Int)? {
 }
 
 fn Model.add(edit self, label: Label, grams: Int, route: Code) -> Text? {
-  if @cages.find_last_where(cage => cage.route == route and not cage.is_sealed) is some(index) {
+  if @cages.find_last_where(cage => cage.route == route and not cage.is_sealed()) is some(index) {
     edit cage = @cages[index]
     if cage.grams() + grams <= cage.max_grams and cage.parcels.size + 1 <= cage.max_parcels {
       cage.parcels.push((label, grams))
-      return cage.name()
+      return cage.directions(label, grams, is_new_cage: false)
     }
   }
 
-  (max_grams, max_parcels) = @caps[route]
+  ModelRoute { max_grams, max_parcels, .. } = @routes[route]
   if grams > max_grams { return none }
   number = @cages.count(cage => cage.route == route) + 1
-  @cages.push(ModelCage { route, number, max_grams, max_parcels, parcels: [(label, grams)] })
-  "{route} {number}"
+  opened = ModelCage { route, number, max_grams, max_parcels, parcels: [(label, grams)] }
+  @cages.push(opened)
+  opened.directions(label, grams, is_new_cage: true)
+}
+
+// Every truck leaves at half past.
+fn Model.pass_hours(edit self, hours: Int) -> Text {
+  for _ in 0..hours {
+    seal = ModelSeal { by: "departure", at: @time(3) }
+    for edit cage in @cages {
+      if @routes[cage.route].departure_hour == @hour % 24 and not cage.is_sealed() {
+        cage.seal = seal
+      }
+    }
+
+    @hour += 1
+  }
+
+  "done"
 }
 
 // Returns what `send` should.
@@ -747,41 +811,50 @@ fn Model.apply(edit self, step: Step) -> Text {
       (index, grams) =
         @find(label) else return @add(label, hundreds * 100, route) else "422 too_heavy"
       cage = @cages[index]
-      if cage.is_sealed { return "409 sealed" }
+      if cage.is_sealed() { return "409 sealed" }
       if cage.route == route and grams == hundreds * 100 {
-        cage.name()
+        cage.directions(label, grams, is_new_cage: false)
       } else {
         "409 already_caged"
       }
     }
     :move(label, route) => {
       (index, grams) = @find(label) else return "404 unknown_parcel"
-      if @cages[index].is_sealed { return "409 sealed" }
-      if @cages[index].route == route { return @cages[index].name() }
-      name = @add(label, grams, route) else return "422 too_heavy"
+      if @cages[index].is_sealed() { return "409 sealed" }
+      if @cages[index].route == route {
+        return @cages[index].directions(label, grams, is_new_cage: false)
+      }
+
+      directions = @add(label, grams, route) else return "422 too_heavy"
       @cages[index].parcels.retain(parcel => parcel.0 != label)
-      name
+      directions
     }
     :take_out(label) => {
       (index, _) = @find(label) else return "404 unknown_parcel"
-      if @cages[index].is_sealed { return "409 sealed" }
+      if @cages[index].is_sealed() { return "409 sealed" }
       @cages[index].parcels.retain(parcel => parcel.0 != label)
       "done"
     }
     :seal(route, number) => {
       index = @cages.find_where(cage => cage.route == route and cage.number == number)
         else return "404 unknown_cage"
-      @cages[index].is_sealed = true
-      @cages[index].name()
+      if not @cages[index].is_sealed() {
+        @cages[index].seal = ModelSeal { by: "supervisor", at: @time(0) }
+      }
+
+      @cages[index].manifest()
     }
-    :set_caps(route, hundreds, count) => {
-      @caps[route] = (hundreds * 100, count)
+    :set_route(route, hundreds, count, leaves_after) => {
+      @routes[route] = ModelRoute {
+        max_grams: hundreds * 100,
+        max_parcels: count,
+        departure_hour: 9 + leaves_after,
+      }
+
       "done"
     }
-    :depart => {
-      for edit cage in @cages { cage.is_sealed = true }
-      "done"
-    }
+    :pass_hours(hours) => @pass_hours(hours)
+    :pass_day => @pass_hours(24)
   }
 }
 
@@ -790,7 +863,7 @@ fn Model.lines(self) -> List<Text> {
   var lines = List<Text>()
   for cage in @cages {
     for (label, grams) in cage.parcels { lines.push("{cage.name()} has {label} of {grams}") }
-    if cage.is_sealed {
+    if cage.is_sealed() {
       lines.push("{cage.name()} lists {cage.parcels.size} of {cage.grams()}")
     }
   }
@@ -808,20 +881,82 @@ fn stored_lines() -> List<Text> {
   rows.map(cells => cells[0] else panic("concat_ws is never null")).sorted()
 }
 
+// Returns what `shown_lines` should.
+fn Model.shown_lines(self) -> List<Text> {
+  var lines = Label.all.map(label => {
+    (index, grams) = @find(label) else return "404 unknown_parcel"
+    "{@cages[index].name()} has {label} of {grams}"
+  })
+
+  for route in Code.all {
+    for cage in @cages.filter(cage => cage.route == route).reversed() {
+      lines.push(
+        "{cage.contents()}, up to {cage.max_parcels} of {cage.max_grams}, {cage.is_sealed()}"
+      )
+      lines.push(cage.manifest())
+    }
+  }
+
+  lines
+}
+
+// Looks up every parcel, cage and manifest.
+fn shown_lines(client: TestClient) -> List<Text> {
+  var lines = Label.all.map(label => {
+    found = look_up(client, label.name)
+    if found.status() != 200 { return outcome(found) }
+    "{outcome(found)} has {found.text_at("barcode")} of {found.int_at("grams")}"
+  })
+
+  for route in Code.all {
+    listed = client.get("/routes/{route}/cages")
+    for i in 0..listed.int_at("items.size") {
+      number = listed.int_at("items.{i}.cage")
+      cage = client.get("/routes/{route}/cages/{number}")
+      caps = "{cage.int_at("max_parcels")} of {cage.int_at("max_grams")}"
+      lines.push("{contents_in(cage)}, up to {caps}, {cage.json_at("is_sealed")}")
+      lines.push(manifest_in(manifest(client, number, route.name)))
+    }
+  }
+
+  lines
+}
+
+fn contents_in(reply: Reply) -> Text {
+  totals = "{reply.int_at("parcel_count")} of {reply.int_at("total_grams")}"
+  "{outcome(reply)} has {totals}: {reply.json_at("parcels")}"
+}
+
+fn manifest_in(reply: Reply) -> Text {
+  if reply.status() != 200 { return outcome(reply) }
+  sealed_at = time_text(reply.text_at("sealed_at"))
+  "{contents_in(reply)}, sealed by {reply.text_at("sealed_by")} at {sealed_at}"
+}
+
+fn body_or_refusal(reply: Reply) -> Text {
+  if reply.status() == 200 { reply.body } else { outcome(reply) }
+}
+
 fn send(client: TestClient, step: Step) -> Text {
   match step {
-    :scan(label, hundreds, route) => outcome(scan(client, label.name, hundreds * 100, route.name))
-    :move(label, route) => outcome(move(client, label.name, route.name))
+    :scan(label, hundreds, route) =>
+      body_or_refusal(scan(client, label.name, hundreds * 100, route.name))
+    :move(label, route) => body_or_refusal(move(client, label.name, route.name))
     :take_out(label) => {
       reply = take_out(client, label.name)
       if reply.status() == 204 { "done" } else { outcome(reply) }
     }
-    :seal(route, number) => outcome(seal(client, number, route.name))
-    :set_caps(route, hundreds, count) => {
-      expect put_route(client, route.name, hundreds * 100, count).status() == 200
+    :seal(route, number) => manifest_in(seal(client, number, route.name))
+    :set_route(route, hundreds, count, leaves_after) => {
+      expect put_route(client, route.name, hundreds * 100, count, "{9 + leaves_after}:30").status()
+        == 200
       "done"
     }
-    :depart => {
+    :pass_hours(hours) => {
+      move_clock(1h * hours)
+      "done"
+    }
+    :pass_day => {
       move_clock(day)
       wait(3s)
       "done"
@@ -829,15 +964,32 @@ fn send(client: TestClient, step: Step) -> Text {
   }
 }
 
+// This sets trucks that leave at different times, and puts parcels in three cages, so that most
+// steps have something to act on.
+const opening: [Step] = [
+  :set_route(:north, 10, 3, 2),
+  :set_route(:south, 10, 3, 1),
+  :scan(:a, 6, :north),
+  :scan(:b, 5, :north),
+  :scan(:c, 2, :south),
+]
+
 test "the server agrees with a plain list of cages" (steps: Steps) {
   set_time_limit(5m)
   with_depot(admin => {
-    // Start with parcels in three cages, so that most steps have something to act on.
-    opening: [Step] = [:scan(:a, 6, :north), :scan(:b, 5, :north), :scan(:c, 2, :south)]
-    var model = Model {}
+    var model = Model {}, is_job_behind = false
     for step in opening + steps {
       expect send(admin, step) == model.apply(step)
+      if step is :pass_hours(_) {
+        is_job_behind = true
+        continue
+      }
+
+      if replace(edit is_job_behind, false) { wait(3s) }
       expect stored_lines() == model.lines()
     }
+
+    if is_job_behind { wait(3s) }
+    expect shown_lines(admin) == model.shown_lines()
   })
 }

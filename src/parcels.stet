@@ -88,9 +88,9 @@ fn directions_to(placement: Placement, is_new_cage: Bool) -> Directions {
 data Scan is Json { barcode: Barcode, grams: Grams, route: RouteCode }
 
 fn scan(_: Sorter, edit tx: Tx, new: Scan) -> Directions {
-  earlier = lock_parcel(edit tx, new.barcode)
-  route = routes.lock(edit tx, new.route)
-  if earlier is some(placement) {
+  if lock_parcel(edit tx, new.barcode) is some(placement) {
+    // Nothing moves, but the parcel's own truck may have left.
+    _ = routes.lock_for_move(edit tx, from: placement.route.value, to: new.route)
     if is_in_sealed_cage(edit tx, placement) { fail depot.error_for(:sealed) }
 
     // Sorters scan twice, and scanners send again when a reply is lost.
@@ -99,6 +99,7 @@ fn scan(_: Sorter, edit tx: Tx, new: Scan) -> Directions {
     return directions_to(placement, is_new_cage: false)
   }
 
+  route = routes.lock(edit tx, new.route)
   placed = depot.update(edit tx, cages_to_fill(edit tx, new.route), loaded => {
     loaded.place(new.barcode, Parcel { grams: new.grams }, route.caps())
   })
