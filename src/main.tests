@@ -1,4 +1,5 @@
 // These tests run the real server beside an empty database, on a simulated network and clock.
+import concurrency_check
 import csv
 import json
 import keys { FakeKeys }
@@ -991,5 +992,45 @@ test "the server agrees with a plain list of cages" (steps: Steps) {
 
     if is_job_behind { wait(3s) }
     expect shown_lines(admin) == model.shown_lines()
+  })
+}
+
+// Only two labels, so that callers often want the same parcel or the same cage.
+type Racing = Step
+  where match it {
+    :scan(label, _, _) | :move(label, _) | :take_out(label) => label is :a | :d
+    :seal(_, _) | :set_route(_, _, _, _) => true
+    :pass_hours(_) | :pass_day => false
+  }
+
+// With no step, this looks at everything.
+fn record_call(client: TestClient, step: Step?) -> concurrency_check.Call<Step?, Text> {
+  concurrency_check.call(step, concurrency_check.Timing {}, _ => {
+    send(client, step else return shown_lines(client).join("\n"))
+  })
+}
+
+fn Model.explains(edit self, call: concurrency_check.Call<Step?, Text>) -> Bool {
+  step = call.request else return call.result == @shown_lines().join("\n")
+  call.result == @apply(step)
+}
+
+test "calls that overlap do what they would have in some order" (callers: [[Racing; 3]; 3]) {
+  set_time_limit(5m)
+  with_depot(admin => {
+    var model = Model {}
+    for step in opening { expect send(admin, step) == model.apply(step) }
+
+    // Each begins with a parcel of its own, and they can't all fit in the current cage.
+    first: [Step] = [:scan(:f, 4, :north), :scan(:g, 4, :north), :scan(:h, 4, :north)]
+    var by_caller = tasks.map_index(3, i => {
+      steps: [Step] = [first[i], callers[i][0], callers[i][1], callers[i][2]]
+      steps.map(step => record_call(admin, step))
+    })
+
+    by_caller.push([record_call(admin, none)])
+    calls = concurrency_check.merge(by_caller)
+    expect calls.all(call => call.result is not none)
+    expect concurrency_check.find_violation(model, calls, Model.explains) is none
   })
 }
