@@ -125,6 +125,7 @@ pub fn Cages.place(edit self, barcode: Str, parcel: Parcel, caps: Caps) -> Place
 pub fn Load.take_out(edit self, barcode: Str) -> Parcel {
   claim succeeds == (is_open(old self) and (old @parcels).has(barcode))
   claim if succeeds { is_added(self, old self, barcode, result) }
+  claim @cage == old @cage
 
   cage = @cage else fail Refusal.unknown_cage
   if cage.is_sealed { fail Refusal.sealed }
@@ -146,6 +147,23 @@ pub fn Cages.move(edit self, barcode: Str, caps: Caps) -> Placed {
       }
   }
 
+  // A parcel can leave any open cage, unless neither the current cage nor an empty one could take
+  // it.
+  claim if not (old @current.parcels).has(barcode) {
+    succeeds
+      == (is_open(old @named)
+        and (old @named.parcels).get(barcode) is some(parcel)
+        and (could_take(old @current, parcel) or parcel.grams <= caps.max_grams))
+  }
+
+  // No cage is opened while the current one could take it, and none is sealed.
+  claim if succeeds and (old @named.parcels).get(barcode) is some(parcel) {
+    (result is :in_current) == could_take(old @current, parcel)
+  }
+
+  claim @named.cage == old @named.cage and @current.cage == old @current.cage
+  claim if succeeds and result is :in_new_cage { @next.cage == Cage { caps } }
+
   parcel = @named.take_out(barcode)
   @place(barcode, parcel, caps)
 }
@@ -155,6 +173,9 @@ pub fn Load.seal(edit self, now: Moment, sealer: Sealer) {
   claim succeeds == (old @cage is not none)
   claim if succeeds { @cage is some(cage) and cage.is_sealed }
   claim @parcels == old @parcels
+  claim if is_open(old self) {
+    @manifest is some(manifest) and manifest.sealed_at == now and manifest.sealed_by == sealer
+  }
 
   edit cage = @cage else fail Refusal.unknown_cage
   if cage.is_sealed { return }

@@ -73,6 +73,12 @@ fn keep_rules<T: Owned>(edit loaded: Cages, change: pure fn(edit Cages) -> T fai
   change(edit loaded)
 }
 
+// The check that's made before saving accepts just the cages that keep these rules. The claims
+// above take for granted that a stored cage does.
+pub proof fn check_matches_rules(load: Load) {
+  claim load.is_valid() == (is_within_caps(load) and adds_up(load))
+}
+
 spec fn keeps_cage_rules(was: Load, now: Load) -> Bool {
   keeps_caps(was, now) and keeps_seal(was, now) and (not adds_up(was) or adds_up(now))
 }
