@@ -18,6 +18,8 @@ pub fn update<T: Owned>(
   chosen: Chosen,
   change: pure fn(edit Cages) -> T fails Refusal,
 ) -> T {
+  claim if succeeds { keep_rules returned _ }
+
   (outcome, _) = db_group.update_several(
     edit tx,
     Cages {},

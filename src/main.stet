@@ -15,10 +15,46 @@ import server/session_sql
 import ./access
 import ./accounts
 import ./database
+import ./depot
 import ./manifests
 import ./parcels
 import ./routes
 import ./scanners
+
+// These are all of our own writes. Only the first may touch a cage, a parcel or a manifest.
+claim never uses Db.write except [
+  depot.update,
+  parcels.lock_parcel,
+  routes.put_route,
+  routes.catch_up,
+  scanners.add_scanner,
+  scanners.remove_scanner,
+]
+
+// No cage is changed until the transaction has locked all of the change's routes in one go, and has
+// seen to their trucks. The last case is a departure's own seals.
+claim before depot.update(_, chosen, _) inside db.change, routes.depart_on_time {
+  (any routes.lock(_, code) returned _ { are_all_on(chosen, [code]) })
+    or (any routes.lock_for_move(_, from, to) returned _ { are_all_on(chosen, [from, to]) })
+    or any routes.is_due(route, _) returned true { are_all_on(chosen, [route.code.value]) }
+}
+
+spec fn are_all_on(chosen: depot.Chosen, codes: [Str]) -> Bool {
+  is_on(chosen.named, codes) and is_on(chosen.current, codes) and is_on(chosen.next, codes)
+}
+
+spec fn is_on(cage: depot.CageId?, codes: [Str]) -> Bool {
+  id = cage else return true
+  codes.has(id.route)
+}
+
+// A truck is only judged by its locked row, and by a time that was read after taking the locks.
+claim before routes.catch_up(_, route, now) inside db.change, routes.depart_on_time {
+  (any routes.lock_row(_, _) returned some(locked) { locked == route })
+    and after routes.lock_row(_, _) returned _ {
+      any Clock.now() returned time { time <= now }
+    }
+}
 
 fn add_routes(edit router: http.Router<Text>) {
   accounts.add_routes(edit router)

@@ -92,6 +92,8 @@ fn put_route(_: Supervisor, edit tx: Tx, code: RouteCode, new: Settings) -> Rout
 // current still is when it commits. If the truck is due, this first seals its cages, so no parcel
 // goes in or out after the departure time, however late the job is.
 pub fn lock(edit tx: Tx, code: Str) -> Route {
+  claim if succeeds { is_caught_up(code) }
+
   route = lock_known(edit tx, code)
   catch_up(edit tx, route, Clock.now())
 }
@@ -99,6 +101,9 @@ pub fn lock(edit tx: Tx, code: Str) -> Route {
 // Like `lock` for both routes, and returns `to`. It takes them in the order of their codes, so that
 // moves in opposite directions don't wait for each other.
 pub fn lock_for_move(edit tx: Tx, from: Str, to: Str) -> Route {
+  claim if succeeds { is_caught_up(from) and is_caught_up(to) }
+  claim before lock_row(_, _) { not catch_up called }
+
   if from == to { return lock(edit tx, to) }
   first = lock_known(edit tx, if from < to { from } else { to })
   second = lock_known(edit tx, if from < to { to } else { from })
@@ -108,6 +113,12 @@ pub fn lock_for_move(edit tx: Tx, from: Str, to: Str) -> Route {
   now = Clock.now()
   _ = catch_up(edit tx, source, now)
   catch_up(edit tx, destination, now)
+}
+
+spec fn is_caught_up(code: Str) -> Bool {
+  any lock_row(_, wanted) returned some(route) {
+    wanted == code and catch_up(_, route, _) returned _
+  }
 }
 
 fn lock_known(edit tx: Tx, code: Str) -> Route { lock_row(edit tx, code) else fail unknown_route() }
@@ -125,25 +136,31 @@ fn run_departures() {
 }
 
 fn depart_on_time(_: Text, edit tx: Tx, code: Str) {
-  route = find(edit tx, code)
+  route = lock_known(edit tx, code)
 
   // This server's clock may be behind the one that found the truck to be due.
   _ = catch_up(edit tx, route, max(Clock.now(), route.next_departure))
 }
 
+fn is_due(route: Route, now: Moment) -> Bool { route.next_departure <= now }
+
 // If a locked route's truck is due, seals all of its open cages. Returns it with its next
 // departure. Read `now` once all of the change's routes are locked, since a truck may leave during
 // the wait.
 fn catch_up(edit tx: Tx, route: Route, now: Moment) -> Route {
-  if now < route.next_departure { return route }
+  claim if succeeds { result.next_departure > now }
 
-  open = tx.all<CageId>(
-    "select route, number from {access.cages()} where route = {route.code} and not is_sealed"
-  )
-  for id in open {
+  // A truck never leaves early.
+  claim before depot.update(_, _, _) { route.next_departure <= now }
+
+  if not is_due(route, now) { return route }
+
+  open =
+    tx.all<Int>("select number from {access.cages()} where route = {route.code} and not is_sealed")
+  for number in open {
     depot.update(
       edit tx,
-      Chosen { named: id },
+      Chosen { named: CageId { route: route.code.value, number } },
       loaded => loaded.named.seal(route.next_departure, :departure),
     )
   }
