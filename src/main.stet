@@ -57,6 +57,13 @@ claim before routes.catch_up(_, route, now) inside db.change, routes.depart_on_t
 }
 
 fn add_routes(edit router: http.Router<Text>) {
+  // Nobody gets in without signing in.
+  claim before http.Router.adds(_, route, _) {
+    route.entry is :credential | :staff
+      or route.text == "POST /login"
+      or route.text == "GET /healthz"
+  }
+
   accounts.add_routes(edit router)
   scanners.add_routes(edit router)
   routes.add_routes(edit router)

@@ -8,10 +8,11 @@ import server/access_test { Customer }
 import server/db { Schema }
 import server/request_search
 import server/scenarios {
-  Reply, TestClient, anonymous, as_user, becomes_true, consistently, day, kill, move_clock, start,
-  wait,
+  Reply, TestClient, anonymous, as_user, becomes_true, checkpoint, consistently, day, kill,
+  move_clock, start, wait,
 }
 import server/test_db
+import server/two_worlds
 
 with scenarios
 
@@ -43,6 +44,12 @@ fn try_add_supervisor(admin: TestClient, name: Str) -> Reply {
 fn add_supervisor(admin: TestClient, name: Str) -> TestClient {
   expect try_add_supervisor(admin, name).status() == 201
   log_in(name)
+}
+
+fn try_change_password(supervisor: TestClient, new_password: Str) -> Reply {
+  body =
+    json.object().put("password", password_of(supervisor.name)).put("new_password", new_password)
+  supervisor.post("/password", body.finish())
 }
 
 fn try_add_scanner(supervisor: TestClient, name: Str, password: Str) -> Reply {
@@ -571,12 +578,54 @@ test "only the admin adds and removes supervisors, whose scanners go on working"
   })
 }
 
+test "a key or a password is never stored, logged or shown again" {
+  with_depot(admin => {
+    since = checkpoint()
+    ann = add_supervisor(admin.with_header("idempotency-key", "ann"), "ann")
+    keyed = ann.with_header("idempotency-key", "dock 1")
+    key = try_add_scanner(keyed, "dock 1", password_of("ann")).text_at("key")
+    expect scan(as_user("dock 1").with_header("authorization", "Bearer {key}"), "a", 1).status()
+      == 200
+
+    later = [
+      try_add_scanner(keyed, "dock 1", password_of("ann")),
+      ann.get("/scanners"),
+      admin.get("/supervisors"),
+    ]
+    for secret in [key, password_of("ann")] {
+      expect not later.any(reply => reply.contains(secret))
+      expect not test_db.read_rows().any(row => row.value.contains(secret))
+      expect not since.was_logged(secret)
+    }
+  })
+}
+
+test "nobody else can tell which password a supervisor chose" {
+  set_time_limit(5m)
+  two_worlds.run(
+    with_server,
+    worlds => {
+      admin = log_in("admin")
+      _ = put_route(admin, "north")
+      (ann, scanner) = (add_supervisor(admin, "ann"), add_scanner(admin, "dock 1"))
+      _ = worlds.secretly_either(
+        owner: ann,
+        outsiders: [admin, scanner, anonymous()],
+        () => try_change_password(ann, "known to ann alone"),
+        () => try_change_password(ann, "another one, and rather longer"),
+      )
+
+      // Logging in with it is meant to tell.
+      _ = ann.post("/login", `{"name":"ann","password":"known to ann alone"}`)
+    },
+    except: ["POST /login"],
+  )
+}
+
 test "a new password or a logout ends a session" {
   with_depot(admin => {
     ann = add_supervisor(admin, "ann")
-    body =
-      json.object().put("password", password_of("ann")).put("new_password", "known to ann alone")
-    renewed = as_user("ann").with_login(ann.post("/password", body.finish()))
+    renewed = as_user("ann").with_login(try_change_password(ann, "known to ann alone"))
     expect ann.get("/routes").status() == 401 and renewed.get("/routes").status() == 200
     expect renewed.post("/logout", "").status() == 204 and renewed.get("/routes").status() == 401
     expect try_log_in("ann", "known to ann alone").status() == 200
@@ -675,7 +724,10 @@ fn set_up_shift(name: Str) -> Customer {
     people: [supervisor, scanner],
     staff: [admin],
     staff_only: ["/supervisors/*"],
-    refused: [(scanner, "/* except /scans /moves /removals /parcels /login /healthz")],
+    refused: [
+      (scanner, "/* except /scans /moves /removals /parcels /login /healthz"),
+      (anonymous(), "/* except /login /healthz"),
+    ],
   }
 }
 
