@@ -275,6 +275,19 @@ test "a manifest downloads as CSV that's safe to open in a spreadsheet" {
   })
 }
 
+test "each cage's CSV has its own parcels" {
+  with_depot(admin => {
+    for barcode in ["a", "b"] { _ = scan(admin, barcode, 600) }
+    for (barcode, grams) in [("c", 700), ("d", 800)] { _ = scan(admin, barcode, grams, "south") }
+    _ = seal(admin, 2, "south")
+
+    file = admin.get("/routes/south/cages/2/manifest.csv")
+    rows = csv.rows(file.body.trim_prefix("\u{feff}"), ',')
+    expect rows[1..].map(cells => "{cells[0]} {cells[1]} {cells[3..].join(" ")}")
+      == ["south 2 d 1 800", "south 2 Cage total 1 800"]
+  })
+}
+
 test "no sorter is sent to a sealed cage" {
   with_depot(admin => {
     for barcode in ["a", "b"] { _ = scan(admin, barcode, 600) }
@@ -515,6 +528,18 @@ test "open cages wait for a truck that has been put back" {
     expect later.text_at("next_departure") == "2027-03-01T19:00:00.000Z"
     move_clock(9h + 30m)
     expect outcome(scan(admin, "b", 100)) == "north 1"
+  })
+}
+
+test "a route's new zone applies to its next truck, and to the one after the clocks change" {
+  with_depot(admin => {
+    moved = put_route(admin, "north", time_zone: "America/New_York")
+    expect moved.text_at("next_departure") == "2027-03-01T23:00:00.000Z"
+    move_clock(day * 13)
+    expect becomes_true(
+      5s,
+      () => admin.get("/routes").text_at("items.0.next_departure") == "2027-03-14T22:00:00.000Z",
+    )
   })
 }
 

@@ -103,6 +103,9 @@ pub fn lock(edit tx: Tx, code: Str) -> Route {
 pub fn lock_for_move(edit tx: Tx, from: Str, to: Str) -> Route {
   claim if succeeds { is_caught_up(from) and is_caught_up(to) }
   claim before lock_row(_, _) { not catch_up called }
+  claim before lock_row(_, code) {
+    every lock_row(_, earlier) returned _ { earlier < code }
+  }
 
   if from == to { return lock(edit tx, to) }
   first = lock_known(edit tx, if from < to { from } else { to })
