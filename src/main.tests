@@ -9,7 +9,7 @@ import server/db { Schema }
 import server/request_search
 import server/scenarios {
   Reply, TestClient, anonymous, as_user, becomes_true, checkpoint, consistently, day, kill,
-  move_clock, start, wait,
+  move_clock, set_peer, start, wait,
 }
 import server/test_db
 import server/two_worlds
@@ -715,8 +715,28 @@ test "whatever fails, a departure seals each of its cages" {
 
 test "the server starts even if its connection is reset as it adds the admin" {
   depart_with_faults(
-    "random_fault(step, 1), random_fault(step, 4), random_fault(step, 8), random_fault(step, 13), random_fault(step, 15), order(4096808000), dice(1024202)"
+    "random_fault(step, 1), random_fault(step, 4), random_fault(step, 9), random_fault(step, 13), random_fault(step, 15), order(4096808000), dice(1024202)"
   )
+}
+
+// A new migration can make the faults above miss, so this tries each point of a start.
+test "the server starts whenever its connections are reset" {
+  set_time_limit(5m)
+  with_server(() => {
+    kill()
+    set_peer("sql", :slow(50ms), optional: true)
+    _ = tasks.all(
+      () => start([]),
+      () => {
+        _ = tasks.sleep(100ms * each(0..30))
+        set_peer("sql", :down, optional: true)
+        _ = tasks.sleep(10ms)
+        set_peer("sql", :ok)
+      },
+    )
+
+    expect becomes_true(1m, () => try_log_in("admin", password_of("admin")).end is :status(200))
+  })
 }
 
 test "a scan that's sent again under its key doesn't put back a parcel that was taken out" {
