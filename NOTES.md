@@ -14,6 +14,8 @@
 5. A parcel that was accepted is in the cage that the sorter was told, at the weight that was scanned, until somebody moves it or takes it out.
 6. A scan opens a new cage only when the route has no open cage, or the parcel would put the current one over a cap.
 7. Nobody gets in without signing in, and a scanner can't seal a cage or change a route.
+8. Once a route's truck is due, no parcel goes into or out of the cages that were open then, however late they're sealed. A request that has to wait for others counts from when its turn comes.
+9. A scanner's key is shown once. No key or password is stored or logged as it was typed, or shown to anyone else.
 
 ## Other rules
 - A cage keeps the caps that it was opened with. A route's new caps are for the cages that it opens afterward.
@@ -23,6 +25,7 @@
 - A cage whose parcels have all been moved out stays open, and is sealed like any other, with an empty manifest.
 - A scanner's key goes on working after the supervisor who added it is removed.
 - Barcodes and route codes are compared exactly, so upper and lower case differ.
+- A scan or a move that's sent again says `is_new_cage: false`, even if the first opened the cage and its reply was lost. Under the same `idempotency-key` it gets the first reply.
 - A move to the route that a parcel is already on leaves it in its cage.
 - Routes, cages and manifests are never deleted.
 - The CSV ends with a row whose barcode is "Cage total". It has a ' before any barcode or route code that a spreadsheet would run or change, so a program should read the JSON instead.

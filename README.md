@@ -49,22 +49,35 @@ Bodies are JSON, and a session's token or a scanner's key is sent as a bearer to
 | Anyone | `POST /login` `{name, password}`, `GET /healthz` | Replies with a `token`, or says whether the server is up |
 
 - **A refusal** is `{"error", "code"}`. The depot's codes are 404 `unknown_route`, `unknown_cage` and `unknown_parcel`, 409 `already_caged`, `sealed` and `not_sealed`, and 422 `too_heavy`.
-- **Sending again is safe.** The same scan or move gets the same cage, or `sealed` once that's sealed, and a second seal gets the same manifest. A scan of a caged parcel with another route or weight gets `already_caged`. So that a late retry can't undo somebody's move or removal, send an `idempotency-key` header.
+- **Sending again is safe.** The same scan or move gets the same cage, or `sealed` once that's sealed, and a second seal gets the same manifest. A scan of a parcel in an open cage with another route or weight gets `already_caged`. So that a late retry can't undo somebody's move or removal, send an `idempotency-key` header.
 - **A list** has up to 100 `items`. Pass its `next` as `?after=` for more.
 - **Sizes.** A barcode is 1 to 200 ASCII characters with no white space, and a route's code is 1 to 32 letters, digits, hyphens and underscores. A weight is 1 to 1,000,000,000 grams, and a count cap is 1 to 2,000.
 
 ## What's proved, and what's only tested
 
-Cages, parcels and manifests are only written by `update` in src/depot.stet. It's proved of every change that goes through it, given cages that kept these rules before:
+**Proved of every change that goes through `update`** in src/depot.stet, given cages that kept these rules before:
 - No cage goes over its weight cap or its count cap, or has its caps changed.
 - A sealed cage's parcels and manifest never change.
 - A sealed cage has a manifest, whose totals are the sum of its parcels' weights and their count.
-- No parcel ends up in two of the cages that the change loaded. For all other cages, the database's primary key on the barcode refuses it.
+- No parcel ends up in two of the cages that the change loaded.
 
-It's proved in src/cages.stet, of the cages that it's given:
+**Proved in src/cages.stet,** of the cages that it's given:
 - Placing or moving a parcel puts it in one cage, at its own weight, and loses or moves no other parcel.
-- Placing opens a new cage only if the current one can't take the parcel, and refuses a new parcel only if an empty cage couldn't either.
+- Either opens a new cage only if the current one can't take the parcel.
+- A new parcel, or one from another open cage, is refused only if neither the current cage nor an empty one could take it.
+- Any parcel can be taken out of an open cage, and any cage can be sealed.
 
-The caps and the totals are also checked before each change is saved.
+**Proved of every route and job,** in src/main.stet and src/routes.stet:
+- Before `update` runs, its transaction has asked for the lock on each cage's route and checked whether that truck is due. It reads the clock for that after taking the locks.
+- A move takes its two locks in the order of the routes' codes.
+- Every route but `POST /login` and `GET /healthz` asks for a sign-in.
 
-These are only tested: finding the current cage and a parcel's cage; locking, loading and saving; that replies and the CSV show what was saved; when trucks leave, and that this seals their cages; and who may call what. The tests compare the server with a plain model, race requests, and inject crashes and lost replies. test/shift.py races two real copies, and fills the largest cage.
+These proofs see which functions are called, and not what a statement does or what a reply says. They trust Postgres and the server library.
+
+**Checked as each change is saved:**
+- `update` checks the caps and the totals. That check is proved to accept just the cages that keep those two rules.
+- The database refuses a write that puts a parcel in two cages, changes a sealed cage's parcels, reopens a cage, changes its caps, changes a manifest, or deletes a cage or a manifest. That holds whoever sends it. It doesn't check the caps or the totals of a write from outside this program.
+
+The compiler refuses a write from any function of ours that isn't listed in src/main.stet. src/access.stet only lets a statement read cages, parcels and manifests, which leaves `update` to write them.
+
+**Only tested:** finding the current cage and a parcel's cage; that the locks make requests take turns; loading and saving; that a valid request is accepted; that replies, `is_new_cage` and the CSV show what was saved; when trucks leave, and that this seals their cages; what a scanner, a supervisor and the admin may each call; and that no key or password is stored, logged or shown to anyone else. The tests compare the server's replies with a plain model, one call at a time and in races. They also hold locks over a departure, write to the tables directly, and inject crashes and lost replies. test/shift.py races two real copies, and fills the largest cage.

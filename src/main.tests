@@ -743,6 +743,8 @@ test "a scan that's sent again under its key doesn't put back a parcel that was 
   with_depot(admin => {
     scanner = add_scanner(admin, "dock 1").with_header("idempotency-key", "k")
     expect outcome(scan(scanner, "a", 100)) == "north 1"
+    expect scan(scanner, "a", 100).json_at("is_new_cage") == "true"
+    expect scan(admin, "a", 100).json_at("is_new_cage") == "false"
     expect take_out(admin, "a").status() == 204
     expect scan(scanner, "a", 100).status() == 409
     expect stored_lines().is_empty()
