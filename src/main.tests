@@ -275,6 +275,18 @@ test "a manifest downloads as CSV that's safe to open in a spreadsheet" {
   })
 }
 
+test "a spreadsheet can't take a barcode or a route's code for a date" {
+  with_depot(admin => {
+    _ = put_route(admin, "MAR12")
+    for barcode in ["1-JAN", "OCT-4", "SEPT2"] { _ = scan(admin, barcode, 100, "MAR12") }
+    _ = seal(admin, 1, "MAR12")
+
+    rows = csv.rows(admin.get("/routes/MAR12/cages/1/manifest.csv").body, ',')
+    expect rows[1..].map(cells => "{cells[0]} {cells[3]}")
+      == ["'MAR12 '1-JAN", "'MAR12 'OCT-4", "'MAR12 'SEPT2", "'MAR12 Cage total"]
+  })
+}
+
 test "each cage's CSV has its own parcels" {
   with_depot(admin => {
     for barcode in ["a", "b"] { _ = scan(admin, barcode, 600) }
