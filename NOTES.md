@@ -28,4 +28,4 @@
 - A scan or a move that's sent again says `is_new_cage: false`, even if the first opened the cage and its reply was lost. Under the same `idempotency-key` it gets the first reply.
 - A move to the route that a parcel is already on leaves it in its cage.
 - Routes, cages and manifests are never deleted.
-- The CSV ends with a row whose barcode is "Cage total". It has a ' before any barcode or route code that a spreadsheet would run or change, so a program should read the JSON instead.
+- The CSV ends with a row whose barcode is "Cage total". A ' goes before most barcodes and route codes that have a digit, and any that look like a formula, so that a spreadsheet won't change or run them. A program should read the JSON instead.

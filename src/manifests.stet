@@ -115,12 +115,12 @@ fn show_manifest(_: Supervisor, edit tx: Tx, route: RouteCode, number: Int) -> M
   manifest_of(edit tx, route, number)
 }
 
-// The sheet is for a spreadsheet, which mustn't run a barcode as a formula or drop its zeros.
+// The sheet is for a spreadsheet, which mustn't take a code for a formula, a number or a date.
 fn download_manifest(_: Supervisor, edit tx: Tx, route: RouteCode, number: Int) -> http.Response {
   manifest = manifest_of(edit tx, route, number)
   sealed_at = "{manifest.sealed_at}"
 
-  var sheet = csv.Writer.for_people(',', [:words, :general, :general, :words, :general, :general])
+  var sheet = csv.Writer.for_people(',', [:codes, :general, :general, :codes, :general, :general])
   sheet.write_row(["route", "cage", "sealed_at", "barcode", "parcels", "grams"])
   for line in manifest.parcels {
     sheet.write_row([route, "{number}", sealed_at, line.barcode, "1", "{line.grams}"])

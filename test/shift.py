@@ -129,7 +129,7 @@ def largest_cage():
     assert call(admin, "POST", "/routes/largest/cages/1/seal")["total_grams"] == MAX_GRAMS
     status, text = send(admin, "GET", "/routes/largest/cages/1/manifest.csv")
     *rows, total = csv.DictReader(io.StringIO(text))
-    assert status == 200 and [row["barcode"] for row in rows] == sorted(barcodes)
+    assert status == 200 and [row["barcode"] for row in rows] == [f"'{b}" for b in sorted(barcodes)]
     assert (int(total["parcels"]), int(total["grams"])) == (MAX_PARCELS, MAX_GRAMS)
 
 
