@@ -615,6 +615,33 @@ test "only the admin adds and removes supervisors, whose scanners go on working"
   })
 }
 
+// Restarts the server with this ADMIN_NAME, and logs that admin in.
+fn start_with_admin(name: Str) -> TestClient {
+  start(["ADMIN_NAME={name}", "ADMIN_PASSWORD={password_of(name)}"])
+  log_in(name)
+}
+
+fn remove_supervisor(admin: TestClient, name: Str) -> Reply {
+  listed = admin.get("/supervisors")
+  for i in 0..listed.int_at("items.size") {
+    if listed.text_at("items.{i}.name") == name {
+      return admin.delete("/supervisors/{listed.text_at("items.{i}.id")}")
+    }
+  }
+
+  panic("{name} is listed")
+}
+
+test "a new admin can remove the last one, and not the other way round" {
+  with_depot(first => {
+    second = start_with_admin("bo")
+    expect remove_supervisor(first, "bo").status() == 403
+    expect remove_supervisor(second, "admin").status() == 204
+    expect first.get("/routes").status() == 401
+    expect try_log_in("admin", password_of("admin")).status() == 401
+  })
+}
+
 test "a key or a password is never stored, logged or shown again" {
   with_depot(admin => {
     since = checkpoint()
