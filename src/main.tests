@@ -642,6 +642,45 @@ test "a new admin can remove the last one, and not the other way round" {
   })
 }
 
+type Staffing = new_admin | new_supervisor | new_scanner | restart_under_first_name
+type History = List<Staffing> where it.size <= 5
+
+test "whoever runs the server can shut out everyone who was ever let in" (history: History) {
+  set_time_limit(5m)
+  with_server(() => {
+    var admin = log_in("admin"), scanners = List<TestClient>()
+    var people: List<TestClient> = [admin]
+    for i, step in history {
+      match step {
+        :new_admin => {
+          admin = start_with_admin("admin{i}")
+          people.push(admin)
+        }
+        :new_supervisor => people.push(add_supervisor(admin, "supervisor{i}"))
+        :new_scanner => scanners.push(add_scanner(people[people.size - 1], "dock {i}"))
+        :restart_under_first_name => _ = start_with_admin("admin")
+      }
+    }
+
+    newest = start_with_admin("newest")
+    for person in people {
+      expect remove_supervisor(newest, person.name).status() == 204
+    }
+
+    listed = newest.get("/scanners")
+    for i in 0..listed.int_at("items.size") {
+      expect newest.delete("/scanners/{listed.int_at("items.{i}.id")}").status() == 204
+    }
+
+    // Nor does an old setting let anyone back in.
+    start(["ADMIN_NAME=admin", "ADMIN_PASSWORD={password_of("admin")}"])
+    for client in people + scanners {
+      expect look_up(client, "a").status() == 401
+      expect try_log_in(client.name, password_of(client.name)).status() == 401
+    }
+  })
+}
+
 test "a key or a password is never stored, logged or shown again" {
   with_depot(admin => {
     since = checkpoint()
