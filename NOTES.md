@@ -16,6 +16,7 @@
 7. Nobody gets in without signing in, and a scanner can't seal a cage or change a route.
 8. Once a route's truck is due, no parcel goes into or out of the cages that were open then, however late they're sealed. A request that has to wait for others counts from when its turn comes.
 9. A scanner's key is shown once. No key or password is stored or logged as it was typed, or shown to anyone else.
+10. Whoever runs the server can shut out anyone who was let in, even an admin.
 
 ## Other rules
 - A cage keeps the caps that it was opened with. A route's new caps are for the cages that it opens afterward.
@@ -23,6 +24,7 @@
 - A cage that's sealed by its departure shows that time on its manifest, even if the service was down then.
 - If the clocks show the departure time twice, the truck leaves at the first. If they skip it, it leaves as much later as they jumped.
 - A cage whose parcels have all been moved out stays open, and is sealed like any other, with an empty manifest.
+- An admin can remove any earlier admin, but not themselves or a later one.
 - A scanner's key goes on working after the supervisor who added it is removed.
 - Barcodes and route codes are compared exactly, so upper and lower case differ.
 - A scan or a move that's sent again says `is_new_cage: false`, even if the first opened the cage and its reply was lost. Under the same `idempotency-key` it gets the first reply.

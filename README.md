@@ -10,7 +10,7 @@ Build it with `stet build`, and give it an empty database on Postgres 14 or late
     export ADMIN_NAME=admin ADMIN_PASSWORD='choose a long one'
     tmp/main
 
-The admin is added the first time that name is seen. HOST and PORT default to 127.0.0.1 and 8080, and HOSTS lists the names that a deployed server answers to. To try it without a database of your own, leave DATABASE_URL unset and run `kit/bin/with-database tmp/main`.
+The admin is added the first time that name is seen. To replace one who has left or lost their password, start with a name that nobody has had. That admin can remove the earlier ones, who keep their access until then. HOST and PORT default to 127.0.0.1 and 8080, and HOSTS lists the names that a deployed server answers to. To try it without a database of your own, leave DATABASE_URL unset and run `kit/bin/with-database tmp/main`.
 
 In another shell, log in, set up a route and a scanner, scan a parcel, and seal its cage:
 

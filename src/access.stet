@@ -18,9 +18,14 @@ pub const accounts = members_sql.Accounts {}
 // under `for_sorters`.
 pub type Supervisor = SignedIn<Text>
 
-// The supervisor whom ADMIN_NAME names.
+// A supervisor who was added by ADMIN_NAME. Other supervisors have the role 0.
 pub type Admin = Staff<Text>
-pub const admin_role = 1
+pub const first_admin_role = 1
+
+// An admin can only remove those of a lower role, so each new one gets a higher role than the rest.
+pub fn next_admin_role() -> Int {
+  first_admin_role + (members_sql.list().items.map(member => member.role).max() else 0)
+}
 
 // A scanner or a supervisor, on a route that's added under `for_sorters`.
 pub type Sorter = SignedIn<Text>

@@ -80,7 +80,7 @@ fn add_admin() {
       "ADMIN_NAME",
       "ADMIN_PASSWORD",
       access.accounts,
-      access.admin_role,
+      access.next_admin_role(),
     ),
     should_retry: e => e.status >= 500 and e.cause is not :setting,
     max_attempts: 8,
@@ -91,7 +91,7 @@ fn main() {
   system.private_file_modes()
   host = settings.host("HOST") else "127.0.0.1"
   port = settings.port("PORT") else 8080
-  http_config = http.Config { max_body: 65_536, staff_role: access.admin_role }
+  http_config = http.Config { max_body: 65_536, staff_role: access.first_admin_role }
 
   // Check the settings first, since a migration can't be undone.
   http_config.validate(host)
