@@ -4,6 +4,7 @@ import csv
 import json
 import keys { FakeKeys }
 import tasks
+import time
 import server/access_test { Customer }
 import server/db { Schema }
 import server/request_search
@@ -417,6 +418,21 @@ test "the departure time seals that route's open cages, every day" {
     move_clock(day)
     expect becomes_true(5s, () => manifest(admin, 4).status() == 200)
     expect manifest(admin, 1, "south").text_at("sealed_at") == "2027-03-01T19:00:00.000Z"
+  })
+}
+
+test "a cage is open until the last second before its truck leaves" {
+  with_depot(admin => {
+    _ = scan(admin, "a", 100, "south")
+    leaves_at = time.parse("2027-03-01T18:00:00Z") else panic("a time")
+    move_clock(leaves_at - 1s - Clock.now())
+    expect outcome(scan(admin, "b", 100, "south")) == "south 1"
+    expect outcome(move(admin, "a", "north")) == "north 1"
+    expect put_route(admin, "north", max_grams: 900).text_at("next_departure") == "{leaves_at}"
+
+    wait(leaves_at - Clock.now())
+    expect outcome(scan(admin, "c", 100, "south")) == "south 2"
+    expect outcome(take_out(admin, "a")) == "409 sealed"
   })
 }
 

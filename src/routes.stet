@@ -60,6 +60,8 @@ fn list_routes(_: Supervisor, edit tx: Tx, paging: Paging) -> Page<Route> {
 }
 
 fn put_route(_: Supervisor, edit tx: Tx, code: RouteCode, new: Settings) -> Route {
+  claim before catch_up(_, _, now) { is_from_clock(now) }
+
   locked = lock_row(edit tx, code)
   now = Clock.now()
   var next_departure = schedule.next_departure(new.departure_time, new.time_zone, now)
@@ -93,6 +95,7 @@ fn put_route(_: Supervisor, edit tx: Tx, code: RouteCode, new: Settings) -> Rout
 // goes in or out after the departure time, however late the job is.
 pub fn lock(edit tx: Tx, code: Str) -> Route {
   claim if succeeds { is_caught_up(code) }
+  claim before catch_up(_, _, now) { is_from_clock(now) }
 
   route = lock_known(edit tx, code)
   catch_up(edit tx, route, Clock.now())
@@ -102,6 +105,7 @@ pub fn lock(edit tx: Tx, code: Str) -> Route {
 // moves in opposite directions don't wait for each other.
 pub fn lock_for_move(edit tx: Tx, from: Str, to: Str) -> Route {
   claim if succeeds { is_caught_up(from) and is_caught_up(to) }
+  claim before catch_up(_, _, now) { is_from_clock(now) }
   claim before lock_row(_, _) { not catch_up called }
   claim before lock_row(_, code) {
     every lock_row(_, earlier) returned _ { earlier < code }
@@ -122,6 +126,11 @@ spec fn is_caught_up(code: Str) -> Bool {
   any lock_row(_, wanted) returned some(route) {
     wanted == code and catch_up(_, route, _) returned _
   }
+}
+
+// A later time would let a request send a truck off early.
+spec fn is_from_clock(now: Moment) -> Bool {
+  any Clock.now() returned time { time == now }
 }
 
 fn lock_known(edit tx: Tx, code: Str) -> Route { lock_row(edit tx, code) else fail unknown_route() }
@@ -153,7 +162,7 @@ fn is_due(route: Route, now: Moment) -> Bool { route.next_departure <= now }
 fn catch_up(edit tx: Tx, route: Route, now: Moment) -> Route {
   claim if succeeds { result.next_departure > now }
 
-  // A truck never leaves early.
+  // A truck leaves only if it's due at `now`, which is up to the caller.
   claim before depot.update(_, _, _) { route.next_departure <= now }
 
   if not is_due(route, now) { return route }
