@@ -301,6 +301,20 @@ test "each cage's CSV has its own parcels" {
   })
 }
 
+test "a cage that another program has overfilled gets no manifest until it's put right" {
+  with_depot(admin => {
+    for barcode in ["a", "b"] { _ = scan(admin, barcode, 500) }
+    with db.Pool = db.new_pool(), db.Db = test_db.of_scene() {
+      db.transaction(tx => tx.execute("update parcel set grams = 501 where barcode = 'b'"))
+    }
+
+    expect seal(admin, 1).status() == 500
+    expect outcome(manifest(admin, 1)) == "409 not_sealed"
+    expect take_out(admin, "b").status() == 204
+    expect seal(admin, 1).int_at("total_grams") == 500
+  })
+}
+
 test "no sorter is sent to a sealed cage" {
   with_depot(admin => {
     for barcode in ["a", "b"] { _ = scan(admin, barcode, 600) }
