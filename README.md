@@ -51,7 +51,7 @@ Bodies are JSON, and a session's token or a scanner's key is sent as a bearer to
 - **A refusal** is `{"error", "code"}`. The depot's codes are 404 `unknown_route`, `unknown_cage` and `unknown_parcel`, 409 `already_caged`, `sealed` and `not_sealed`, and 422 `too_heavy`.
 - **Sending again is safe.** The same scan or move gets the same cage, or `sealed` once that's sealed, and a second seal gets the same manifest. A scan of a parcel in an open cage with another route or weight gets `already_caged`. So that a late retry can't undo somebody's move or removal, send an `idempotency-key` header.
 - **A list** has up to 100 `items`. Pass its `next` as `?after=` for more.
-- **Sizes.** A barcode is 1 to 200 ASCII characters with no white space, and a route's code is 1 to 32 letters, digits, hyphens and underscores. A weight is 1 to 1,000,000,000 grams, and a count cap is 1 to 2,000.
+- **Sizes.** A barcode is 1 to 200 ASCII letters, digits and punctuation marks, and a route's code is 1 to 32 letters, digits, hyphens and underscores. A weight is 1 to 1,000,000,000 grams, and a count cap is 1 to 2,000.
 
 ## What's proved, and what's only tested
 

@@ -172,7 +172,7 @@ test "a scan that can't be placed saves nothing" {
     expect outcome(scan(admin, "a", 1_001)) == "422 too_heavy"
     expect outcome(scan(admin, "a", 1, "west")) == "404 unknown_route"
     for grams in [0, -1, Int.max_value()] { expect scan(admin, "a", grams).status() == 400 }
-    for barcode in ["", "a\r", " a"] { expect scan(admin, barcode, 1).status() == 400 }
+    for barcode in ["", "a\r", " a", "a\u{1d}b"] { expect scan(admin, barcode, 1).status() == 400 }
     expect look_up(admin, "a").status() == 404
     expect test_db.rows("select number from cage").is_empty()
   })

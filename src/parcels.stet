@@ -23,7 +23,7 @@ pub fn add_routes(edit router: http.Router<Text>) {
 // With white space, as when a scanner adds a line ending, one label could pass for two parcels.
 type Barcode = Text
   where 1 <= it.size <= 200 and it.bytes.all(byte => byte is '!'..='~'),
-    "must be 1 to 200 ASCII characters, with no white space"
+    "must be 1 to 200 ASCII letters, digits and punctuation marks"
 
 // Where a parcel is.
 data Placement is Json, Row { barcode: Id<Parcels>, grams: Grams, route: Id<Routes>, cage: Int }
