@@ -4,7 +4,13 @@
 1. **Does a full cage seal itself?** The summary says that the service "seals full cages", but the text names only a supervisor and the departure time. Here a full cage stays open until one of those seals it, so that a missorted parcel can still come out.
 2. **May a parcel come back?** A parcel that left in a sealed cage may return undelivered. It can't leave that cage or be in a second one, so its barcode is refused for good, and it needs a new label.
 3. **What is the departure time?** Here each route has one, which is the same local time every day. When it comes, all of the route's open cages are sealed.
-4. **May a parcel fill a gap in an older cage?** The spec opens a new cage when the *current* one would go over a cap, so here it doesn't. The current cage is the route's newest open one.
+4. **May a parcel fill a gap in an older cage?** The spec opens a new cage when the *current* one would go over a cap, so here it doesn't. The current cage is the route's newest open one, so sealing that one makes the one before it current again.
+5. **Should removing a supervisor end the scanner keys that they made?** Here it doesn't, since that would stop the depot's scanners. So one who kept a key can still scan, move and take out parcels until that scanner is deleted.
+6. **What if a truck is brought forward to a time that has just passed?** Here its cages stay open until tomorrow, unless a supervisor seals them. The alternative is to seal them at once, which would be wrong when the new time is meant for tomorrow.
+7. **Should a retry say where the parcel is now?** Here one with the same `idempotency-key` gets the first reply, even if that cage has since been sealed or the parcel moved. One without a key is told how things stand, but gets `is_new_cage: false` even if the first opened the cage.
+8. **Will anyone edit the tables by hand?** If so, the database should check caps and totals too, which would slow every scan. Here a cage that an edit overfills can't be sealed. Once its truck is due, that route's scans, moves, seals and changes get 500 until the edit is undone.
+9. **Can the servers' clocks be trusted?** Here they are. One that jumps ahead seals cages early, and once it's put right, the trucks that it jumped over seal nothing. To mend that, give each route another departure time, and then its own again.
+10. **Do labels have GS1 group separators or spaces?** Here those are refused, so scanners have to strip them. If they were kept, one label could pass for two parcels on scanners that differ.
 
 ## Rules that must always hold
 1. A parcel is never in two cages at once.
@@ -25,9 +31,7 @@
 - If the clocks show the departure time twice, the truck leaves at the first. If they skip it, it leaves as much later as they jumped.
 - A cage whose parcels have all been moved out stays open, and is sealed like any other, with an empty manifest.
 - An admin can remove any earlier admin, but not themselves or a later one.
-- A scanner's key goes on working after the supervisor who added it is removed.
 - Barcodes and route codes are compared exactly, so upper and lower case differ.
-- A scan or a move that's sent again says `is_new_cage: false`, even if the first opened the cage and its reply was lost. Under the same `idempotency-key` it gets the first reply.
 - A move to the route that a parcel is already on leaves it in its cage.
 - Routes, cages and manifests are never deleted.
 - The CSV ends with a row whose barcode is "Cage total". A ' goes before most barcodes and route codes that have a digit, and any that look like a formula, so that a spreadsheet won't change or run them. A program should read the JSON instead.

@@ -48,8 +48,8 @@ Bodies are JSON, and a session's token or a scanner's key is sent as a bearer to
 | Admin | `POST /supervisors` `{name, password}` | Adds a supervisor. `GET /supervisors` lists them, and `DELETE /supervisors/:id` removes one |
 | Anyone | `POST /login` `{name, password}`, `GET /healthz` | Replies with a `token`, or says whether the server is up |
 
-- **A refusal** is `{"error", "code"}`. The depot's codes are 404 `unknown_route`, `unknown_cage` and `unknown_parcel`, 409 `already_caged`, `sealed` and `not_sealed`, and 422 `too_heavy`.
-- **Sending again is safe.** The same scan or move gets the same cage, or `sealed` once that's sealed, and a second seal gets the same manifest. A scan of a parcel in an open cage with another route or weight gets `already_caged`. So that a late retry can't undo somebody's move or removal, send an `idempotency-key` header.
+- **A refusal** has an `error`, and the depot's own also have a `code`. Those are 404 `unknown_route`, `unknown_cage` and `unknown_parcel`, 409 `already_caged`, `sealed` and `not_sealed`, and 422 `too_heavy`.
+- **Sending again is safe.** The same scan or move gets the same cage, or `sealed` once that's sealed, and a second seal gets the same manifest. A scan of a parcel in an open cage with another route or weight gets `already_caged`. So that a late retry can't undo somebody's move or removal, send an `idempotency-key` header. For a day, a repeat under that key gets the first reply, even if the cage has since been sealed or the parcel moved. If the parcel has been taken out, it gets 409 `already_done`.
 - **A list** has up to 100 `items`. Pass its `next` as `?after=` for more.
 - **Sizes.** A barcode is 1 to 200 ASCII letters, digits and punctuation marks, and a route's code is 1 to 32 letters, digits, hyphens and underscores. A weight is 1 to 1,000,000,000 grams, and a count cap is 1 to 2,000.
 
@@ -69,6 +69,7 @@ Bodies are JSON, and a session's token or a scanner's key is sent as a bearer to
 
 **Proved of every route and job,** in src/main.stet and src/routes.stet:
 - Before `update` runs, its transaction has asked for the lock on each cage's route and checked whether that truck is due. It reads the clock for that after taking the locks.
+- A scan, a move, a removal, a seal or a route's change sends a truck off only once the clock has reached its `next_departure`.
 - A move takes its two locks in the order of the routes' codes.
 - Every route but `POST /login` and `GET /healthz` asks for a sign-in.
 
@@ -80,4 +81,4 @@ These proofs see which functions are called, and not what a statement does or wh
 
 The compiler refuses a write from any function of ours that isn't listed in src/main.stet. src/access.stet only lets a statement read cages, parcels and manifests, which leaves `update` to write them.
 
-**Only tested:** finding the current cage and a parcel's cage; that the locks make requests take turns; loading and saving; that a valid request is accepted; that replies, `is_new_cage` and the CSV show what was saved; when trucks leave, and that this seals their cages; what a scanner, a supervisor and the admin may each call; and that no key or password is stored, logged or shown to anyone else. The tests compare the server's replies with a plain model, one call at a time and in races. They also hold locks over a departure, write to the tables directly, and inject crashes and lost replies. test/shift.py races two real copies, and fills the largest cage.
+**Only tested:** finding the current cage and a parcel's cage; that the locks make requests take turns; loading and saving; that a valid request is accepted; that replies, `is_new_cage` and the CSV show what was saved; working out when each truck leaves, that the job sends it off then, and that this seals its cages; what a scanner, a supervisor and the admin may each call, and that any of them can be shut out; and that no key or password is stored, logged or shown to anyone else. The tests compare the server's replies with a plain model, one call at a time and in races. They also hold locks over a departure, write to the tables directly, and inject crashes and lost replies. test/shift.py races two real copies, and fills the largest cage.
