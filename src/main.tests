@@ -288,6 +288,36 @@ test "a spreadsheet can't take a barcode or a route's code for a date" {
   })
 }
 
+// Scans the barcodes at 1,000 grams each, seals their cage, and returns its CSV without the
+// heading.
+fn sheet_of(admin: TestClient, barcodes: [Text], cage: Int) -> List<List<Text>> {
+  for barcode in barcodes {
+    expect outcome(scan(admin, barcode, 1_000)) == "north {cage}"
+  }
+
+  _ = seal(admin, cage)
+  csv.rows(admin.get("/routes/north/cages/{cage}/manifest.csv").body, ',')[1..]
+}
+
+test "the CSV has a carrier's barcode as it is, and marks one that a spreadsheet might change" {
+  with_depot(admin => {
+    _ = put_route(admin, "north", max_grams: 400_000, max_parcels: 80)
+    labels: List<Text> = ["1Z999AA10123456784", "AB12345", "JJD000390007123456789", "RR123456785GB"]
+    expect sheet_of(admin, labels, 1).map(cells => cells[3..].join("|"))
+      == labels.map(label => "{label}|1|1000") + ["Cage total|4|4000"]
+
+    others: List<Text> = [
+      "00340434161094042557", "12345E6", "12345e6", "=A12345", "AB-12345", "AB1234", "MAR2027",
+      "OCT-4",
+    ]
+
+    expect sheet_of(admin, others, 2).map(cells => cells[3])
+      == others.map(barcode => "'{barcode}") + ["Cage total"]
+    listed = manifest(admin, 2)
+    for i, barcode in others { expect listed.text_at("parcels.{i}.barcode") == barcode }
+  })
+}
+
 test "each cage's CSV has its own parcels" {
   with_depot(admin => {
     for barcode in ["a", "b"] { _ = scan(admin, barcode, 600) }
