@@ -318,6 +318,67 @@ test "the CSV has a carrier's barcode as it is, and marks one that a spreadsheet
   })
 }
 
+// Generated text would seldom come near the rule's edges, so a barcode is drawn in pieces.
+table Piece   | text: Str {
+  zero        | "0"
+  four_digits | "2027"
+  five_digits | "12345"
+  upper_e     | "E"
+  lower_e     | "e"
+  letter      | "z"
+  month       | "MAR"
+  hyphen      | "-"
+  point       | "."
+  equals      | "="
+}
+
+type Pieces = List<Piece> where 1 <= it.size <= 4
+
+fn has_carriers_shape(barcode: Str) -> Bool {
+  shape = barcode.bytes
+    .map(byte => match byte {
+      '0'..='9' => "9"
+      'E' | 'e' => "E"
+      'A'..='Z' | 'a'..='z' => "A"
+      else => "?"
+    })
+    .join("")
+
+  not shape.contains("?") and shape.contains("99999") and shape.contains("A")
+}
+
+// What the csv library writes for a code, which is safe from any spreadsheet.
+fn cell_for_code(code: Str) -> Text {
+  var sheet = csv.Writer.for_people(',', [:codes])
+  sheet.write_row([code])
+  csv.rows(sheet.take_text(), ',')[0][0]
+}
+
+test "just the barcodes that README.md names go unmarked" (drawn: [Pieces; 24]) {
+  set_time_limit(5m)
+  barcodes = Set.of(drawn.map(pieces => pieces.map(piece => piece.text).join(""))).keys().sorted()
+  with_depot(admin => {
+    _ = put_route(admin, "north", max_grams: 400_000, max_parcels: 80)
+    rows = sheet_of(admin, barcodes, 1)
+    for i, barcode in barcodes {
+      expect rows[i][3]
+        == if has_carriers_shape(barcode) { barcode } else { cell_for_code(barcode) }
+    }
+  })
+}
+
+test "a route's code is marked even if it looks like a carrier's barcode" {
+  with_depot(admin => {
+    _ = put_route(admin, "AB12345")
+    _ = scan(admin, "AB12345", 100, "AB12345")
+    _ = seal(admin, 1, "AB12345")
+
+    rows = csv.rows(admin.get("/routes/AB12345/cages/1/manifest.csv").body, ',')
+    expect rows[1..].map(cells => "{cells[0]} {cells[3]}")
+      == ["'AB12345 AB12345", "'AB12345 Cage total"]
+  })
+}
+
 test "each cage's CSV has its own parcels" {
   with_depot(admin => {
     for barcode in ["a", "b"] { _ = scan(admin, barcode, 600) }
