@@ -34,4 +34,4 @@
 - Barcodes and route codes are compared exactly, so upper and lower case differ.
 - A move to the route that a parcel is already on leaves it in its cage.
 - Routes, cages and manifests are never deleted.
-- The CSV ends with a row whose barcode is "Cage total". A ' goes before most barcodes and route codes that have a digit, and any that look like a formula, so that a spreadsheet won't change or run them. A program should read the JSON instead.
+- The CSV ends with a row whose barcode is "Cage total".

@@ -50,6 +50,7 @@ Bodies are JSON, and a session's token or a scanner's key is sent as a bearer to
 
 - **A refusal** has an `error`, and the depot's own also have a `code`. Those are 404 `unknown_route`, `unknown_cage` and `unknown_parcel`, 409 `already_caged`, `sealed` and `not_sealed`, and 422 `too_heavy`.
 - **Sending again is safe.** The same scan or move gets the same cage, or `sealed` once that's sealed, and a second seal gets the same manifest. A scan of a parcel in an open cage with another route or weight gets `already_caged`. So that a late retry can't undo somebody's move or removal, send an `idempotency-key` header. For a day, a repeat under that key gets the first reply, even if the cage has since been sealed or the parcel moved. If the parcel has been taken out, it gets 409 `already_done`.
+- **In the CSV,** a barcode's cell is exactly the barcode if it has only letters and digits, five or more digits in a row, and a letter other than `E` or `e`. Other barcodes, and route codes, may have a `'` before them, so that a spreadsheet won't change or run them. Most that have a digit do. The JSON never adds one, so a program should read that.
 - **A list** has up to 100 `items`. Pass its `next` as `?after=` for more.
 - **Sizes.** A barcode is 1 to 200 ASCII letters, digits and punctuation marks, and a route's code is 1 to 32 letters, digits, hyphens and underscores. A weight is 1 to 1,000,000,000 grams, and a count cap is 1 to 2,000.
 

@@ -120,16 +120,31 @@ fn download_manifest(_: Supervisor, edit tx: Tx, route: RouteCode, number: Int) 
   manifest = manifest_of(edit tx, route, number)
   sealed_at = "{manifest.sealed_at}"
 
-  var sheet = csv.Writer.for_people(',', [:codes, :general, :general, :codes, :general, :general])
+  // The barcode's format is left off this list, so that each row can choose its own.
+  var sheet = csv.Writer.for_people(',', [:codes])
   sheet.write_row(["route", "cage", "sealed_at", "barcode", "parcels", "grams"])
   for line in manifest.parcels {
-    sheet.write_row([route, "{number}", sealed_at, line.barcode, "1", "{line.grams}"])
+    sheet.write_row_with_nulls(
+      [route, "{number}", sealed_at, line.barcode, "1", "{line.grams}"],
+      nulls: [],
+      kinds: [:codes, :general, :general, barcode_format(line.barcode), :general, :general],
+    )
   }
 
   // No barcode has a space, so this can't be taken for a parcel.
   (count, grams) = ("{manifest.parcel_count}", "{manifest.total_grams}")
   sheet.write_row([route, "{number}", sealed_at, "Cage total", count, grams])
   sheets.download("manifest-{route}-{number}.csv", sheet)
+}
+
+// A spreadsheet leaves a carrier's barcode alone, so that needs no mark. Fewer digits could be part
+// of a date, and 12345E6 is a number.
+fn barcode_format(barcode: Str) -> csv.ColumnFormat {
+  bytes = barcode.bytes
+  is_left_alone = bytes.all(byte => byte.is_letter() or byte.is_digit())
+    and bytes.split_where(byte => not byte.is_digit()).any(digits => digits.size >= 5)
+    and bytes.any(byte => byte.is_letter() and byte is not 'E' | 'e')
+  if is_left_alone { :general } else { :codes }
 }
 
 fn manifest_of(edit tx: Tx, route: RouteCode, number: Int) -> ManifestView {

@@ -119,7 +119,9 @@ def scans_moves_and_seals_race():
 def largest_cage():
     put_route("largest", MAX_GRAMS, MAX_PARCELS)
     grams = MAX_GRAMS // MAX_PARCELS
-    barcodes = [f"P{n}".ljust(MAX_BARCODE, "x") for n in range(MAX_PARCELS)]
+    # The CSV marks those that have four digits, and not those that have five.
+    barcodes = [f"P{n:0{4 + n % 2}}".ljust(MAX_BARCODE, "x") for n in range(MAX_PARCELS)]
+    cells = {barcode: barcode if n % 2 else f"'{barcode}" for n, barcode in enumerate(barcodes)}
     places = at_once(lambda n: scan(barcodes[n], grams, "largest"), MAX_PARCELS)
     assert {place["cage"] for place in places} == {1}
     assert scan("one-more", 1, "largest")["cage"] == 2
@@ -129,7 +131,7 @@ def largest_cage():
     assert call(admin, "POST", "/routes/largest/cages/1/seal")["total_grams"] == MAX_GRAMS
     status, text = send(admin, "GET", "/routes/largest/cages/1/manifest.csv")
     *rows, total = csv.DictReader(io.StringIO(text))
-    assert status == 200 and [row["barcode"] for row in rows] == [f"'{b}" for b in sorted(barcodes)]
+    assert status == 200 and [row["barcode"] for row in rows] == [cells[b] for b in sorted(barcodes)]
     assert (int(total["parcels"]), int(total["grams"])) == (MAX_PARCELS, MAX_GRAMS)
 
 
