@@ -418,6 +418,41 @@ test "no sorter is sent to a sealed cage" {
   })
 }
 
+// Like `outcome`, and adds ", new" if the sorter is told to fetch an empty cage.
+fn told(reply: Reply) -> Text {
+  is_new_cage = reply.status() == 200 and reply.json_at("is_new_cage") == "true"
+  if is_new_cage { "{outcome(reply)}, new" } else { outcome(reply) }
+}
+
+test "no sorter is sent back to a cage that was wheeled away" {
+  with_depot(admin => {
+    _ = put_route(admin, "old", max_grams: 10_000, max_parcels: 10)
+    expect told(scan(admin, "A", 8_000, "old")) == "old 1, new"
+    expect told(scan(admin, "B", 5_000, "old")) == "old 2, new"
+    _ = seal(admin, 2, "old")
+    expect told(scan(admin, "C", 1_000, "old")) == "old 3, new"
+    first = admin.get("/routes/old/cages/1")
+    expect first.json_at("is_sealed") == "false"
+    expect first.json_at("parcels") == `[{"barcode":"A","grams":8000}]`
+
+    // A parcel may stay in the older cage, but once it's out it doesn't go back.
+    expect told(scan(admin, "A", 8_000, "old")) == "old 1"
+    expect told(move(admin, "A", "old")) == "old 1"
+    expect take_out(admin, "A").status() == 204
+    expect told(scan(admin, "A", 8_000, "old")) == "old 3"
+    emptied = admin.get("/routes/old/cages/1")
+    expect emptied.json_at("is_sealed") == "false" and emptied.json_at("parcels") == "[]"
+
+    _ = seal(admin, 3, "old")
+    _ = scan(admin, "D", 500)
+    expect told(move(admin, "D", "old")) == "old 4, new"
+    _ = seal(admin, 4, "old")
+    _ = put_route(admin, "old", max_grams: 1_000, max_parcels: 10)
+    expect told(scan(admin, "F", 1_500, "old")) == "422 too_heavy"
+    expect admin.get("/routes/old/cages").int_at("items.size") == 4
+  })
+}
+
 test "a scan that races a seal is either on the manifest or in the next cage" {
   with_depot(admin => {
     _ = scan(admin, "first", 100)
