@@ -18,6 +18,7 @@ pub fn update<T: Owned>(
   chosen: Chosen,
   change: pure fn(edit Cages) -> T fails Refusal,
 ) -> T {
+  proved require fills_newest(chosen)
   claim if succeeds { keep_rules returned _ }
 
   (outcome, _) = db_group.update_several(
@@ -70,6 +71,19 @@ fn keep_rules<T: Owned>(edit loaded: Cages, change: pure fn(edit Cages) -> T fai
     if succeeds and places_of(old loaded, barcode) <= 1 { places_of(loaded, barcode) <= 1 }
   }
 
+  // No parcel goes into a cage once its route has opened a later one. With `fills_newest`, that
+  // leaves the cage before an unused number, and a new cage that takes that number.
+  claim every barcode: Text {
+    if succeeds { not gains(old loaded.named, loaded.named, barcode) }
+  }
+
+  claim every barcode: Text {
+    if succeeds and old loaded.next.cage is not none {
+      not gains(old loaded.current, loaded.current, barcode)
+        and not gains(old loaded.next, loaded.next, barcode)
+    }
+  }
+
   // A new field won't compile until it's listed here. Give it the claims above.
   Cages { named: _, current: _, next: _ } = loaded
   change(edit loaded)
@@ -111,6 +125,18 @@ spec fn keeps_caps(was: Load, now: Load) -> Bool {
     } else {
       true
     })
+}
+
+// The cage that's offered a parcel is the one just before the number that would be opened. So no
+// older one is filled, and none is opened without trying the newest.
+spec fn fills_newest(chosen: Chosen) -> Bool {
+  next = chosen.next else return chosen.current is none
+  current = chosen.current else return next.number <= 1
+  current.route == next.route and current.number + 1 == next.number
+}
+
+spec fn gains(was: Load, now: Load, barcode: Str) -> Bool {
+  now.parcels.has(barcode) and not was.parcels.has(barcode)
 }
 
 spec fn places_of(loaded: Cages, barcode: Str) -> Int {

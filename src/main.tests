@@ -453,6 +453,34 @@ test "no sorter is sent back to a cage that was wheeled away" {
   })
 }
 
+// These all act on one route, so that a few of them leave older cages open behind a sealed one.
+type Sorting = scan(Hundreds) | move_in(Hundreds) | seal_newest | seal(Few) | take_out(Few)
+
+test "a new parcel always goes in the cage that was fetched last" (shift: [Sorting; 16]) {
+  set_time_limit(5m)
+  with_depot(admin => {
+    for code in ["north", "south"] { _ = put_route(admin, code, max_grams: 1_100) }
+    for barcode in ["p1", "p2", "p3"] { _ = scan(admin, barcode, 600) }
+    var fetched = 3
+    for i, step in shift {
+      reply = match step {
+        :scan(hundreds) => scan(admin, "new{i}", hundreds * 100)
+        :move_in(hundreds) => {
+          _ = scan(admin, "new{i}", hundreds * 100, "south")
+          move(admin, "new{i}", "north")
+        }
+        :seal_newest => seal(admin, fetched)
+        :seal(number) => seal(admin, number)
+        :take_out(number) => take_out(admin, "p{number}")
+      }
+
+      if step is not :scan(_) | :move_in(_) { continue }
+      if reply.json_at("is_new_cage") == "true" { fetched += 1 }
+      expect outcome(reply) == "north {fetched}"
+    }
+  })
+}
+
 test "a scan that races a seal is either on the manifest or in the next cage" {
   with_depot(admin => {
     _ = scan(admin, "first", 100)
@@ -1106,9 +1134,10 @@ fn Model.find(self, label: Label) -> (Int, Int)? {
 }
 
 fn Model.add(edit self, label: Label, grams: Int, route: Code) -> Text? {
-  if @cages.find_last_where(cage => cage.route == route and not cage.is_sealed()) is some(index) {
+  if @cages.find_last_where(cage => cage.route == route) is some(index) {
     edit cage = @cages[index]
-    if cage.grams() + grams <= cage.max_grams and cage.parcels.size + 1 <= cage.max_parcels {
+    fits = cage.grams() + grams <= cage.max_grams and cage.parcels.size + 1 <= cage.max_parcels
+    if fits and not cage.is_sealed() {
       cage.parcels.push((label, grams))
       return cage.directions(label, grams, is_new_cage: false)
     }
