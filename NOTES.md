@@ -4,7 +4,6 @@
 1. **Does a full cage seal itself?** The summary says that the service "seals full cages", but the text names only a supervisor and the departure time. Here a full cage stays open until one of those seals it, so that a missorted parcel can still come out.
 2. **May a parcel come back?** A parcel that left in a sealed cage may return undelivered. It can't leave that cage or be in a second one, so its barcode is refused for good, and it needs a new label.
 3. **What is the departure time?** Here each route has one, which is the same local time every day. When it comes, all of the route's open cages are sealed.
-4. **May a parcel fill a gap in an older cage?** The spec opens a new cage when the *current* one would go over a cap, so here it doesn't. The current cage is the route's newest open one, so sealing that one makes the one before it current again.
 5. **Should removing a supervisor end the scanner keys that they made?** Here it doesn't, since that would stop the depot's scanners. So one who kept a key can still scan, move and take out parcels until that scanner is deleted.
 6. **What if a truck is brought forward to a time that has just passed?** Here its cages stay open until tomorrow, unless a supervisor seals them. The alternative is to seal them at once, which would be wrong when the new time is meant for tomorrow.
 7. **Should a retry say where the parcel is now?** Here one with the same `idempotency-key` gets the first reply, even if that cage has since been sealed or the parcel moved. One without a key is told how things stand, but gets `is_new_cage: false` even if the first opened the cage.
@@ -18,11 +17,12 @@
 3. A cage never holds more grams or more parcels than its caps.
 4. A manifest's totals are the sum of the weights and the count of the parcels in its cage.
 5. A parcel that was accepted is in the cage that the sorter was told, at the weight that was scanned, until somebody moves it or takes it out.
-6. A scan opens a new cage only when the route has no open cage, or the parcel would put the current one over a cap.
+6. A cage is opened only when the route has no current cage, or the parcel would put that one over a cap.
 7. Nobody gets in without signing in, and a scanner can't seal a cage or change a route.
 8. Once a route's truck is due, no parcel goes into or out of the cages that were open then, however late they're sealed. A request that has to wait for others counts from when its turn comes.
 9. A scanner's key is shown once. No key or password is stored or logged as it was typed, or shown to anyone else.
 10. Whoever runs the server can shut out anyone who was let in, even an admin.
+11. No parcel is ever put into a cage once its route has opened a later one.
 
 ## Other rules
 - A cage keeps the caps that it was opened with. A route's new caps are for the cages that it opens afterward.

@@ -48,6 +48,7 @@ Bodies are JSON, and a session's token or a scanner's key is sent as a bearer to
 | Admin | `POST /supervisors` `{name, password}` | Adds a supervisor. `GET /supervisors` lists them, and `DELETE /supervisors/:id` removes one |
 | Anyone | `POST /login` `{name, password}`, `GET /healthz` | Replies with a `token`, or says whether the server is up |
 
+- **A route's current cage** is its highest-numbered one, if that's open. If it's sealed, the next scan or move to the route opens a new one. Older open cages take no more parcels, but stay open until they're sealed, and their parcels can still be moved out, taken out or scanned again.
 - **A refusal** has an `error`, and the depot's own also have a `code`. Those are 404 `unknown_route`, `unknown_cage` and `unknown_parcel`, 409 `already_caged`, `sealed` and `not_sealed`, and 422 `too_heavy`.
 - **Sending again is safe.** The same scan or move gets the same cage, or `sealed` once that's sealed, and a second seal gets the same manifest. A scan of a parcel in an open cage with another route or weight gets `already_caged`. So that a late retry can't undo somebody's move or removal, send an `idempotency-key` header. For a day, a repeat under that key gets the first reply, even if the cage has since been sealed or the parcel moved. If the parcel has been taken out, it gets 409 `already_done`.
 - **In the CSV,** a barcode's cell is exactly the barcode if it has only letters and digits, five or more digits in a row, and a letter other than `E` or `e`. Other barcodes, and route codes, may have a `'` before them, so that a spreadsheet won't change or run them. Most that have a digit do. The JSON never adds one, so a program should read that.
@@ -61,6 +62,7 @@ Bodies are JSON, and a session's token or a scanner's key is sent as a bearer to
 - A sealed cage's parcels and manifest never change.
 - A sealed cage has a manifest, whose totals are the sum of its parcels' weights and their count.
 - No parcel ends up in two of the cages that the change loaded.
+- A parcel only goes into the cage that was found to be its route's newest, or into a new one with the next number. That this number is unused is checked on every call.
 
 **Proved in src/cages.stet,** of the cages that it's given:
 - Placing or moving a parcel puts it in one cage, at its own weight, and loses or moves no other parcel.
@@ -82,4 +84,4 @@ These proofs see which functions are called, and not what a statement does or wh
 
 The compiler refuses a write from any function of ours that isn't listed in src/main.stet. src/access.stet only lets a statement read cages, parcels and manifests, which leaves `update` to write them.
 
-**Only tested:** finding the current cage and a parcel's cage; that the locks make requests take turns; loading and saving; that a valid request is accepted; that replies, `is_new_cage` and the CSV show what was saved; working out when each truck leaves, that the job sends it off then, and that this seals its cages; what a scanner, a supervisor and the admin may each call, and that any of them can be shut out; and that no key or password is stored, logged or shown to anyone else. The tests compare the server's replies with a plain model, one call at a time and in races. They also hold locks over a departure, write to the tables directly, and inject crashes and lost replies. test/shift.py races two real copies, and fills the largest cage.
+**Only tested:** finding a route's newest cage and a parcel's cage; that the locks make requests take turns; loading and saving; that a valid request is accepted; that replies, `is_new_cage` and the CSV show what was saved; working out when each truck leaves, that the job sends it off then, and that this seals its cages; what a scanner, a supervisor and the admin may each call, and that any of them can be shut out; and that no key or password is stored, logged or shown to anyone else. The tests compare the server's replies with a plain model, one call at a time and in races. They also hold locks over a departure, write to the tables directly, and inject crashes and lost replies. test/shift.py races two real copies, and fills the largest cage.

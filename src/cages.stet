@@ -27,7 +27,7 @@ pub data Load { cage: Cage? = none, parcels: Map<Text, Parcel> = Map(), manifest
 // The cages that one change can touch.
 pub data Cages {
   named: Load = Load {},    // The one that's being sealed, or that a parcel is leaving.
-  current: Load = Load {},  // The one that the route is filling, if any.
+  current: Load = Load {},  // The route's newest, if any. It's filled unless it's sealed.
   next: Load = Load {},     // The route's next number, for a cage that has to be opened.
 }
 

@@ -412,9 +412,9 @@ test "no sorter is sent to a sealed cage" {
     _ = seal(admin, 2)
     expect outcome(scan(admin, "b", 600)) == "409 sealed"
     expect outcome(scan(admin, "b", 600, "south")) == "409 sealed"
-    expect outcome(scan(admin, "c", 100)) == "north 1"
-    _ = seal(admin, 1)
-    expect outcome(scan(admin, "d", 100)) == "north 3"
+    expect outcome(scan(admin, "c", 100)) == "north 3"
+    _ = seal(admin, 3)
+    expect outcome(scan(admin, "d", 100)) == "north 4"
   })
 }
 

@@ -48,19 +48,15 @@ fn is_in_sealed_cage(edit tx: Tx, placement: Placement) -> Bool {
     """))
 }
 
-// Returns the route's newest open cage, and its first unused number. The route has to be locked.
+// Returns the route's newest cage, and its first unused number. Older cages have gone to the dock,
+// so they're never filled, even if the newest is sealed. The route has to be locked.
 fn cages_to_fill(edit tx: Tx, route: RouteCode) -> Chosen {
   newest = row.required(
     tx.one<Int>("select coalesce(max(number), 0) from {access.cages()} where route = {route}")
   )
 
-  current = tx.one<Int>("""
-    select number from {access.cages()} where route = {route} and not is_sealed
-    order by number desc limit 1
-    """)
-
   Chosen {
-    current: current.map(number => CageId { route, number }),
+    current: if newest > 0 { CageId { route, number: newest } } else { none },
     next: CageId { route, number: newest + 1 },
   }
 }
