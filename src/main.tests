@@ -805,15 +805,72 @@ fn start_with_admin(name: Str) -> TestClient {
   log_in(name)
 }
 
-fn remove_supervisor(admin: TestClient, name: Str) -> Reply {
+fn id_of(admin: TestClient, name: Str) -> Text {
   listed = admin.get("/supervisors")
   for i in 0..listed.int_at("items.size") {
-    if listed.text_at("items.{i}.name") == name {
-      return admin.delete("/supervisors/{listed.text_at("items.{i}.id")}")
-    }
+    if listed.text_at("items.{i}.name") == name { return listed.text_at("items.{i}.id") }
   }
 
   panic("{name} is listed")
+}
+
+fn remove_supervisor(admin: TestClient, name: Str, query: Str = "") -> Reply {
+  admin.delete("/supervisors/{id_of(admin, name)}{query}")
+}
+
+fn scanner_names(supervisor: TestClient) -> List<Text> {
+  listed = supervisor.get("/scanners")
+  List.filled_by(listed.int_at("items.size"), i => listed.text_at("items.{i}.name"))
+}
+
+test "a removed supervisor's scanners can't take a parcel out" {
+  with_depot(admin => {
+    sam = add_supervisor(admin, "sam")
+    (s1, s2, t) = (add_scanner(sam, "S1"), add_scanner(sam, "S2"), add_scanner(admin, "T"))
+    expect outcome(scan(s1, "G", 100)) == "north 1"
+
+    expect remove_supervisor(admin, "sam").status() == 204
+    for scanner in [s1, s2] { expect take_out(scanner, "G").status() == 401 }
+    expect outcome(look_up(t, "G")) == "north 1"
+    expect scanner_names(admin) == ["T"]
+  })
+}
+
+test "a removal leaves the scanners working only if it says keep_scanners=true" {
+  with_depot(admin => {
+    kim = add_supervisor(admin, "kim")
+    k = add_scanner(kim, "K")
+    for value in [
+      "maybe", "", "1", "0", "on", "off", "yes", "TRUE", "true%20", "true&keep_scanners=false",
+    ] {
+      expect remove_supervisor(admin, "kim", "?keep_scanners={value}").status() == 400
+    }
+
+    expect remove_supervisor(admin, "kim", "?keep_scanners").status() == 400
+    expect kim.get("/routes").status() == 200 and scan(k, "a", 100).status() == 200
+
+    id = id_of(admin, "kim")
+    expect remove_supervisor(admin, "kim", "?keep_scanners=true").status() == 204
+    expect try_log_in("kim", password_of("kim")).status() == 401
+
+    // Nor does removing someone who has already gone end their scanners.
+    expect admin.delete("/supervisors/{id}").status() == 404
+    expect scan(k, "b", 100).status() == 200 and scanner_names(admin) == ["K"]
+
+    expect admin.delete("/scanners/{admin.get("/scanners").int_at("items.0.id")}").status() == 204
+    expect scan(k, "c", 100).status() == 401
+  })
+}
+
+test "an admin's scanners stop when a later admin removes them, and not at a refusal" {
+  with_depot(first => {
+    t = add_scanner(first, "T")
+    expect remove_supervisor(first, "admin").status() == 403
+    expect scan(t, "a", 100).status() == 200
+
+    expect remove_supervisor(start_with_admin("bo"), "admin").status() == 204
+    expect scan(t, "b", 100).status() == 401
+  })
 }
 
 test "a new admin can remove the last one, and not the other way round" {
