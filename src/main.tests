@@ -57,9 +57,12 @@ fn try_add_scanner(supervisor: TestClient, name: Str, password: Str) -> Reply {
   supervisor.post("/scanners", json.object().put("name", name).put("password", password).finish())
 }
 
-fn add_scanner(supervisor: TestClient, name: Str) -> TestClient {
-  key = try_add_scanner(supervisor, name, password_of(supervisor.name)).text_at("key")
+fn scanner_with(key: Str, name: Str) -> TestClient {
   as_user(name).with_header("authorization", "Bearer {key}")
+}
+
+fn add_scanner(supervisor: TestClient, name: Str) -> TestClient {
+  scanner_with(try_add_scanner(supervisor, name, password_of(supervisor.name)).text_at("key"), name)
 }
 
 // A scene begins on 2027-03-01, just after 09:00 UTC.
@@ -656,6 +659,15 @@ test "a move ahead of the job can't put a parcel on a truck that has left" {
   })
 }
 
+fn hold_route(code: Str, meanwhile: fn()) {
+  with db.Pool = db.new_pool(), db.Db = test_db.of_scene() {
+    db.transaction_no_retry(tx => {
+      _ = tx.find_for_update<routes.Route>(access.routes(), code)
+      meanwhile()
+    })
+  }
+}
+
 // Holds the route's lock from before 18:00 until after it, as a slow change would. Meanwhile it
 // calls `request` with each index, a little apart, so that they queue in that order.
 fn queue_over_departure(
@@ -664,13 +676,10 @@ fn queue_over_departure(
   request: concurrent fn(Int) -> Reply,
 ) -> List<Reply> {
   (_, replies) = tasks.all(
-    () => with db.Pool = db.new_pool(), db.Db = test_db.of_scene() {
-      db.transaction_no_retry(tx => {
-        _ = tx.find_for_update<routes.Route>(access.routes(), code)
-        _ = tasks.sleep(500ms * (count + 1))
-        move_clock(9h)
-      })
-    },
+    () => hold_route(code, () => {
+      _ = tasks.sleep(500ms * (count + 1))
+      move_clock(9h)
+    }),
     () => tasks.map_index(count, i => {
       _ = tasks.sleep(500ms * (i + 1))
       request(i)
@@ -922,6 +931,105 @@ test "whoever runs the server can shut out everyone who was ever let in" (histor
   })
 }
 
+type Person = admin | ann | bo
+type Keeping = unsaid | no | yes
+type Turnover = add_scanner(Person) | remove(Person, Keeping)
+
+table query_for(keeping: Keeping) -> Str {
+  :unsaid => ""
+  :no     => "?keep_scanners=false"
+  :yes    => "?keep_scanners=true"
+}
+
+data Handheld { client: TestClient, maker: Person?, works: Bool = true }
+
+// A supervisor's name is used again after each removal, by someone who has made no scanner yet.
+test "a removal stops just that person's scanners, unless they're kept" (steps: [Turnover; 8]) {
+  set_time_limit(5m)
+  with_server(() => {
+    first = log_in("admin")
+    boss = start_with_admin("boss")
+    var people = Map.of_pairs([(Person.admin, first)])
+    var handhelds: List<Handheld> = [Handheld { client: add_scanner(boss, "boss's"), maker: none }]
+    for i, step in steps {
+      :add_scanner(person) | :remove(person, _) = step
+      if not people.has(person) { people[person] = add_supervisor(boss, person.name) }
+      match step {
+        :add_scanner(_) => handhelds.push(Handheld {
+          client: add_scanner(people[person], "dock {i}"),
+          maker: person,
+        })
+        :remove(_, keeping) => {
+          expect remove_supervisor(boss, person.name, query_for(keeping)).status() == 204
+          _ = people.swap_remove(person)
+          for edit handheld in handhelds {
+            if handheld.maker == person {
+              (handheld.maker, handheld.works) = (none, keeping is :yes)
+            }
+          }
+        }
+      }
+    }
+
+    for handheld in handhelds {
+      expect look_up(handheld.client, "a").status() == if handheld.works { 404 } else { 401 }
+    }
+
+    expect scanner_names(boss)
+      == handhelds.filter(handheld => handheld.works).map(handheld => handheld.client.name)
+  })
+}
+
+// The database is slowed, so that the removal can begin between any two of the other's statements.
+test "a key that's being made as its maker is removed never works" {
+  set_time_limit(5m)
+  with_server(() => {
+    admin = log_in("admin")
+    sam = add_supervisor(admin, "sam")
+    id = id_of(admin, "sam")
+    set_peer("sql", :slow(50ms))
+    (made, removed) = tasks.all(
+      () => {
+        _ = tasks.sleep(500ms)
+        try_add_scanner(sam, "late", password_of("sam"))
+      },
+      () => {
+        _ = tasks.sleep(50ms * each(0..36))
+        admin.delete("/supervisors/{id}")
+      },
+    )
+
+    expect removed.status() == 204 and scanner_names(admin).is_empty()
+    if made.status() == 201 {
+      expect look_up(scanner_with(made.text_at("key"), "late"), "a").status() == 401
+    } else {
+      // If the account goes between the sign-in and the password's check, no password matches.
+      expect made.status() == 401 or outcome(made) == "403 bad_password"
+    }
+  })
+}
+
+test "once a removal is answered, no request by that person's keys is still to be saved" {
+  with_depot(admin => {
+    scanner = add_scanner(add_supervisor(admin, "sam"), "dock 1")
+    _ = scan(scanner, "a", 100)
+    (_, _, lines_when_answered) = tasks.all(
+      () => hold_route("north", () => _ = tasks.sleep(2s)),
+      () => {
+        _ = tasks.sleep(500ms)
+        take_out(scanner, "a")
+      },
+      () => {
+        _ = tasks.sleep(1s)
+        expect remove_supervisor(admin, "sam").status() == 204
+        stored_lines()
+      },
+    )
+
+    expect stored_lines() == lines_when_answered
+  })
+}
+
 test "a key or a password is never stored, logged or shown again" {
   with_depot(admin => {
     since = checkpoint()
@@ -997,6 +1105,25 @@ test "whatever fails, a scan and a move that are sent again leave each parcel in
 
     expect stored_lines()
       == ["{outcome(again[0])} has b of 600", "{outcome(again[1])} has a of 600"].sorted()
+  })
+}
+
+test "whatever fails, a supervisor and their scanners go together or not at all" {
+  set_time_limit(5m)
+  with_server(() => {
+    admin = log_in("admin")
+    sam = add_supervisor(admin, "sam")
+    clients = [sam, add_scanner(sam, "dock 1"), add_scanner(sam, "dock 2")]
+    id = id_of(admin, "sam")
+    removed = simulate(() => admin.delete("/supervisors/{id}"))
+
+    is_gone = admin.get("/supervisors").int_at("items.size") == 1
+    expect is_gone or removed.end is not :status(204)
+    for client in clients {
+      expect look_up(client, "a").status() == if is_gone { 401 } else { 404 }
+    }
+
+    expect scanner_names(admin).size == if is_gone { 0 } else { 2 }
   })
 }
 
