@@ -4,7 +4,6 @@
 1. **Does a full cage seal itself?** The summary says that the service "seals full cages", but the text names only a supervisor and the departure time. Here a full cage stays open until one of those seals it, so that a missorted parcel can still come out.
 2. **May a parcel come back?** A parcel that left in a sealed cage may return undelivered. It can't leave that cage or be in a second one, so its barcode is refused for good, and it needs a new label.
 3. **What is the departure time?** Here each route has one, which is the same local time every day. When it comes, all of the route's open cages are sealed.
-5. **Should removing a supervisor end the scanner keys that they made?** Here it doesn't, since that would stop the depot's scanners. So one who kept a key can still scan, move and take out parcels until that scanner is deleted.
 6. **What if a truck is brought forward to a time that has just passed?** Here its cages stay open until tomorrow, unless a supervisor seals them. The alternative is to seal them at once, which would be wrong when the new time is meant for tomorrow.
 7. **Should a retry say where the parcel is now?** Here one with the same `idempotency-key` gets the first reply, even if that cage has since been sealed or the parcel moved. One without a key is told how things stand, but gets `is_new_cage: false` even if the first opened the cage.
 8. **Will anyone edit the tables by hand?** If so, the database should check caps and totals too, which would slow every scan. Here a cage that an edit overfills can't be sealed. Once its truck is due, that route's scans, moves, seals and changes get 500 until the edit is undone.
@@ -23,6 +22,7 @@
 9. A scanner's key is shown once. No key or password is stored or logged as it was typed, or shown to anyone else.
 10. Whoever runs the server can shut out anyone who was let in, even an admin.
 11. No parcel is ever put into a cage once its route has opened a later one.
+12. Once a removal without `keep_scanners=true` has been answered, no key that this person made works, even one that they were making at that moment.
 
 ## Other rules
 - A cage keeps the caps that it was opened with. A route's new caps are for the cages that it opens afterward.

@@ -10,7 +10,7 @@ Build it with `stet build`, and give it an empty database on Postgres 14 or late
     export ADMIN_NAME=admin ADMIN_PASSWORD='choose a long one'
     tmp/main
 
-The admin is added the first time that name is seen. To replace one who has left or lost their password, start with a name that nobody has had. That admin can remove the earlier ones, who keep their access until then. HOST and PORT default to 127.0.0.1 and 8080, and HOSTS lists the names that a deployed server answers to. To try it without a database of your own, leave DATABASE_URL unset and run `kit/bin/with-database tmp/main`.
+The admin is added the first time that name is seen. To replace one who has left or lost their password, start with a name that nobody has had. That admin can remove the earlier ones, who keep their access until then. Removing one also stops the handhelds that they added (see below). HOST and PORT default to 127.0.0.1 and 8080, and HOSTS lists the names that a deployed server answers to. To try it without a database of your own, leave DATABASE_URL unset and run `kit/bin/with-database tmp/main`.
 
 In another shell, log in, set up a route and a scanner, scan a parcel, and seal its cage:
 
@@ -45,10 +45,11 @@ Bodies are JSON, and a session's token or a scanner's key is sent as a bearer to
 | Supervisor | `GET /routes/:code/cages/:number/manifest` | Shows a sealed cage's manifest. `manifest.csv` downloads it for a spreadsheet |
 | Supervisor | `POST /scanners` `{name, password}` | Takes the supervisor's own password, and shows the scanner's `key`, once. `GET /scanners` lists them, and `DELETE /scanners/:id` ends a key |
 | Supervisor | `POST /password` `{password, new_password}`, `POST /logout` | Changes their password, or ends their session |
-| Admin | `POST /supervisors` `{name, password}` | Adds a supervisor. `GET /supervisors` lists them, and `DELETE /supervisors/:id` removes one |
+| Admin | `POST /supervisors` `{name, password}` | Adds a supervisor. `GET /supervisors` lists them, and `DELETE /supervisors/:id` removes one, along with the scanners that they added |
 | Anyone | `POST /login` `{name, password}`, `GET /healthz` | Replies with a `token`, or says whether the server is up |
 
 - **A route's current cage** is its highest-numbered one, if that's open. If it's sealed, the next scan or move to the route opens a new one. Older open cages take no more parcels, but stay open until they're sealed, and their parcels can still be moved out, taken out or scanned again.
+- **Removing a supervisor or an earlier admin stops every handheld that they added,** until it's given a new key. `GET /scanners` shows whose each is, in `added_by`. For someone who leaves on good terms, add `?keep_scanners=true`, and their scanners work until each is deleted. The default is `false`, and any other value gets 400.
 - **A refusal** has an `error`, and the depot's own also have a `code`. Those are 404 `unknown_route`, `unknown_cage` and `unknown_parcel`, 409 `already_caged`, `sealed` and `not_sealed`, and 422 `too_heavy`.
 - **Sending again is safe.** The same scan or move gets the same cage, or `sealed` once that's sealed, and a second seal gets the same manifest. A scan of a parcel in an open cage with another route or weight gets `already_caged`. So that a late retry can't undo somebody's move or removal, send an `idempotency-key` header. For a day, a repeat under that key gets the first reply, even if the cage has since been sealed or the parcel moved. If the parcel has been taken out, it gets 409 `already_done`.
 - **In the CSV,** a barcode's cell is exactly the barcode if it has only letters and digits, five or more digits in a row, and a letter other than `E` or `e`. Other barcodes, and route codes, may have a `'` before them, so that a spreadsheet won't change or run them. Most that have a digit do. The JSON never adds one, so a program should read that.
@@ -70,11 +71,12 @@ Bodies are JSON, and a session's token or a scanner's key is sent as a bearer to
 - A new parcel, or one from another open cage, is refused only if neither the current cage nor an empty one could take it.
 - Any parcel can be taken out of an open cage, and any cage can be sealed.
 
-**Proved of every route and job,** in src/main.stet and src/routes.stet:
+**Proved of every route and job,** in src/main.stet, src/routes.stet and src/accounts.stet:
 - Before `update` runs, its transaction has asked for the lock on each cage's route and checked whether that truck is due. It reads the clock for that after taking the locks.
 - A scan, a move, a removal, a seal or a route's change sends a truck off only once the clock has reached its `next_departure`.
 - A move takes its two locks in the order of the routes' codes.
 - Every route but `POST /login` and `GET /healthz` asks for a sign-in.
+- A removal without `keep_scanners=true` succeeds only if it has asked for that person's account to be deleted, and then their scanners.
 
 These proofs see which functions are called, and not what a statement does or what a reply says. They trust Postgres and the server library.
 
@@ -84,4 +86,4 @@ These proofs see which functions are called, and not what a statement does or wh
 
 The compiler refuses a write from any function of ours that isn't listed in src/main.stet. src/access.stet only lets a statement read cages, parcels and manifests, which leaves `update` to write them.
 
-**Only tested:** finding a route's newest cage and a parcel's cage; that the locks make requests take turns; loading and saving; that a valid request is accepted; that replies, `is_new_cage` and the CSV show what was saved; working out when each truck leaves, that the job sends it off then, and that this seals its cages; what a scanner, a supervisor and the admin may each call, and that any of them can be shut out; and that no key or password is stored, logged or shown to anyone else. The tests compare the server's replies with a plain model, one call at a time and in races. They also hold locks over a departure, write to the tables directly, and inject crashes and lost replies. test/shift.py races two real copies, and fills the largest cage.
+**Only tested:** finding a route's newest cage and a parcel's cage; that the locks make requests take turns; loading and saving; that a valid request is accepted; that replies, `is_new_cage` and the CSV show what was saved; working out when each truck leaves, that the job sends it off then, and that this seals its cages; what a scanner, a supervisor and the admin may each call, and that any of them can be shut out; that a removal ends just that person's keys, even one that's being made, and is never half done; and that no key or password is stored, logged or shown to anyone else. The tests compare the server's replies with a plain model, one call at a time and in races. They also hold locks over a departure, write to the tables directly, and inject crashes and lost replies. test/shift.py races two real copies, and fills the largest cage.

@@ -10,6 +10,7 @@ import server/members_sql
 import server/verbs { Verbs }
 import ./access { Admin, Supervisor, accounts }
 import ./routes { Paging }
+import ./scanners
 
 pub fn add_routes(edit router: http.Router<Text>) {
   router.write("POST /logout", log_out)
@@ -65,6 +66,23 @@ fn add_supervisor(_: Admin, edit tx: Tx, new: Hashed) -> Response {
   members.add_account(edit tx, new.name, new.hash, accounts).to_member().to_response(201)
 }
 
-fn remove_supervisor(admin: Admin, edit tx: Tx, id: Str) {
+// A Bool would also take other words, such as 1.
+type TrueOrFalse = Text where it is "true" | "false", "must be true or false"
+
+data Removal { keep_scanners: TrueOrFalse = "false" }
+Removal is http.Query { null_is_none = false }
+
+fn remove_supervisor(admin: Admin, edit tx: Tx, id: Str, removal: Removal) {
+  claim if succeeds and removal.keep_scanners != "true" {
+    scanners.remove_added_by(_, id) returned _
+  }
+
+  // Removing the account waits for a scanner that they're adding, and refuses any later one. If it
+  // came second, that scanner could be missed.
+  claim before scanners.remove_added_by(_, added_by) {
+    members.remove_account(_, added_by, _, _) returned _
+  }
+
   members.remove_account(edit tx, id, members.as_staff(admin), accounts)
+  if removal.keep_scanners == "false" { scanners.remove_added_by(edit tx, id) }
 }

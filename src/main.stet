@@ -29,6 +29,7 @@ claim never uses Db.write except [
   routes.catch_up,
   scanners.add_scanner,
   scanners.remove_scanner,
+  scanners.remove_added_by,
 ]
 
 // No cage is changed until the transaction has locked all of the change's routes in one go, and has

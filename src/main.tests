@@ -789,7 +789,7 @@ test "a key takes a password to make, and stops when its scanner is removed" {
   })
 }
 
-test "only the admin adds and removes supervisors, whose scanners go on working" {
+test "only the admin adds and removes supervisors, who may leave their scanners working" {
   with_depot(admin => {
     ann = add_supervisor(admin, "ann")
     scanner = add_scanner(ann, "dock 1")
@@ -800,7 +800,7 @@ test "only the admin adds and removes supervisors, whose scanners go on working"
     expect ann.delete("/supervisors/{admin_id}").status() == 403
     expect admin.delete("/supervisors/{admin_id}").status() == 403
 
-    expect admin.delete("/supervisors/{ann_id}").status() == 204
+    expect admin.delete("/supervisors/{ann_id}?keep_scanners=true").status() == 204
     expect ann.get("/routes").status() == 401
       and try_log_in("ann", password_of("ann")).status() == 401
     expect scan(scanner, "a", 100).status() == 200
@@ -915,11 +915,6 @@ test "whoever runs the server can shut out everyone who was ever let in" (histor
     newest = start_with_admin("newest")
     for person in people {
       expect remove_supervisor(newest, person.name).status() == 204
-    }
-
-    listed = newest.get("/scanners")
-    for i in 0..listed.int_at("items.size") {
-      expect newest.delete("/scanners/{listed.int_at("items.{i}.id")}").status() == 204
     }
 
     // Nor does an old setting let anyone back in.

@@ -50,3 +50,10 @@ fn remove_scanner(_: Supervisor, edit tx: Tx, id: Int) {
   tx.must_change("delete from {access.scanners()} where id = {id}")
   api_keys_sql.revoke_device_keys(edit tx, "{id}")
 }
+
+pub fn remove_added_by(edit tx: Tx, supervisor_id: Str) {
+  removed = tx.execute_all<Int>(
+    "delete from {access.scanners()} where added_by = {supervisor_id} returning id"
+  )
+  for id in removed { api_keys_sql.revoke_device_keys(edit tx, "{id}") }
+}
