@@ -1,6 +1,6 @@
 # Parcel Cage Closer
 
-An HTTP service for a parcel depot, which keeps its data in Postgres. Handheld scanners send each parcel's barcode, weight and route. The service puts it in that route's current cage, or opens a new one if it would go over the weight or count cap. A supervisor or the route's daily departure seals a cage, which makes its manifest. NOTES.md has the rules, and the open questions about them.
+An HTTP service for a parcel depot, which keeps its data in Postgres. Handheld scanners send each parcel's barcode, weight and route. The service puts it in that route's current cage, or opens a new one if it would go over the weight or count cap. A supervisor or the route's daily departure seals a cage, which makes its manifest. NOTES.md has the rules.
 
 ## Running it
 
@@ -28,6 +28,12 @@ In another shell, log in, set up a route and a scanner, scan a parcel, and seal 
     curl -X POST $url/routes/north/cages/1/seal --oauth2-bearer $token
     curl $url/routes/north/cages/1/manifest.csv --oauth2-bearer $token
 
+## What it takes for granted
+
+- **Nobody edits the tables by hand.** The database doesn't check such an edit against a cage's caps or totals. A cage that one overfills can't be sealed, and once its truck is due, that route's scans, moves, seals and changes get 500 until the edit is undone.
+- **The servers' clocks are right.** One that jumps ahead seals cages early, and they can't be reopened. Once it's put right, the trucks that it jumped over seal nothing. To repair that, give each route another departure time, and then its own again.
+- **Scanners strip group separators and spaces.** A barcode that has one gets 400.
+
 ## The API
 
 Bodies are JSON, and a session's token or a scanner's key is sent as a bearer token. The admin is also a supervisor, and a supervisor may do all that a scanner may.
@@ -51,7 +57,7 @@ Bodies are JSON, and a session's token or a scanner's key is sent as a bearer to
 - **A route's current cage** is its highest-numbered one, if that's open. If it's sealed, the next scan or move to the route opens a new one. Older open cages take no more parcels, but stay open until they're sealed, and their parcels can still be moved out, taken out or scanned again.
 - **Removing a supervisor or an earlier admin stops every handheld that they added,** until it's given a new key. `GET /scanners` shows whose each is, in `added_by`. For someone who leaves on good terms, add `?keep_scanners=true`, and their scanners work until each is deleted. The default is `false`, and any other value gets 400.
 - **A refusal** has an `error`, and the depot's own also have a `code`. Those are 404 `unknown_route`, `unknown_cage` and `unknown_parcel`, 409 `already_caged`, `sealed` and `not_sealed`, and 422 `too_heavy`.
-- **Sending again is safe.** The same scan or move gets the same cage, or `sealed` once that's sealed, and a second seal gets the same manifest. A scan of a parcel in an open cage with another route or weight gets `already_caged`. So that a late retry can't undo somebody's move or removal, send an `idempotency-key` header. For a day, a repeat under that key gets the first reply, even if the cage has since been sealed or the parcel moved. If the parcel has been taken out, it gets 409 `already_done`.
+- **Sending again is safe.** The same scan or move gets the same cage, or `sealed` once that's sealed, and a second seal gets the same manifest. A scan of a parcel in an open cage with another route or weight gets `already_caged`. So that a late retry can't undo somebody's move or removal, send an `idempotency-key` header. For a day, a repeat under that key gets the first reply, even if the cage has since been sealed or the parcel moved. If the parcel has been taken out, it gets 409 `already_done`. A scanner that relies on `is_new_cage` must send a key, since a repeat without one gets `false` even if the first opened the cage.
 - **In the CSV,** a barcode's cell is exactly the barcode if it has only letters and digits, five or more digits in a row, and a letter other than `E` or `e`. Other barcodes, and route codes, may have a `'` before them, so that a spreadsheet won't change or run them. Most that have a digit do. The JSON never adds one, so a program should read that.
 - **A list** has up to 100 `items`. Pass its `next` as `?after=` for more.
 - **Sizes.** A barcode is 1 to 200 ASCII letters, digits and punctuation marks, and a route's code is 1 to 32 letters, digits, hyphens and underscores. A weight is 1 to 1,000,000,000 grams, and a count cap is 1 to 2,000.

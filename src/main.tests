@@ -726,6 +726,19 @@ test "new caps don't send a truck off again, even by a clock that's behind" {
   })
 }
 
+test "after a clock has jumped ahead, another time and then its own bring a route's truck back" {
+  with_depot(admin => {
+    move_clock(day * 3)
+    _ = scan(admin, "a", 100)
+    move_clock(day * -3)
+
+    _ = put_route(admin, "north", departure_time: "17:00")
+    expect put_route(admin, "north").text_at("next_departure") == "2027-03-01T18:00:00.000Z"
+    move_clock(9h)
+    expect becomes_true(5s, () => manifest(admin, 1).status() == 200)
+  })
+}
+
 test "open cages wait for a truck that has been put back" {
   with_depot(admin => {
     _ = scan(admin, "a", 100)
