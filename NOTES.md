@@ -1,25 +1,31 @@
 # Notes
 
 ## Open questions about the spec
-None.
+1. The ticket says that a repeat under a key "never" returns, releases or cages a parcel a second time, but keys have always lasted a day. They still do, on the new calls too. So a request that's sent again more than a day later counts as a new one, and acts if the parcel has come round to where it can. Do scanners ever retry that late?
 
 ## Rules that must always hold
-1. A parcel is never in two cages at once.
-2. No parcel is ever added to or removed from a sealed cage, and its manifest never changes.
+1. A parcel is never in two cages that haven't left, and gets into another after leaving only by being checked in, once for each trip.
+2. No parcel is ever added to or removed from a sealed cage, and its manifest and CSV never change, whatever becomes of those parcels.
 3. A cage never holds more grams or more parcels than its caps.
 4. A manifest's totals are the sum of the weights and the count of the parcels in its cage.
-5. A parcel that was accepted is in the cage that the sorter was told, at the weight that was scanned, until somebody moves it or takes it out.
+5. A parcel that was accepted is in the cage that the sorter was told, at the weight that was scanned, until somebody moves it, takes it out or checks it in.
 6. A cage is opened only when the route has no current cage, or the parcel would put that one over a cap.
-7. Nobody gets in without signing in, and a scanner can't seal a cage or change a route.
+7. Nobody gets in without signing in, and a scanner can't seal a cage, change a route, release a parcel or list the returns.
 8. Once a route's truck is due, no parcel goes into or out of the cages that were open then, however late they're sealed. A request that has to wait for others counts from when its turn comes.
 9. A scanner's key is shown once. No key or password is stored or logged as it was typed, or shown to anyone else.
 10. Whoever runs the server can shut out anyone who was let in, even an admin.
 11. No parcel is ever put into a cage once its route has opened a later one.
 12. Once a removal without `keep_scanners=true` has been answered, no key that this person made works, even one that they were making at that moment.
+13. A held parcel goes into no cage until a supervisor releases it.
+14. A cage leaves once, with its route's first departure after it was opened, and its `left_at` is that departure's time from then on.
+15. While its key lasts, a repeat never returns, releases or cages a parcel a second time.
 
 ## Other rules
 - A full cage doesn't seal itself. It stays open until a supervisor or its departure seals it.
-- A parcel that left in a sealed cage is refused if it comes back, so it needs a new label.
+- A return holds its parcel if the reason is `refused`, `bad_address` or `damaged`, or if it's that parcel's third or later `not_home`. A release doesn't reset the count, and a `missed_truck` never holds.
+- A cage that a supervisor sealed before `left_at` was added leaves with its route's first departure after that upgrade, however old the cage is. Its parcels can't be checked in until then.
+- A scan to a route that doesn't exist gets `unknown_route`, even if the parcel is held.
+- A return can't be corrected or deleted.
 - A route has one departure a day, at the same local time, and it seals all of the route's open cages.
 - A cage keeps the caps that it was opened with. A route's new caps are for the cages that it opens afterward.
 - A route's new departure time applies to the cages that are already open. If that time has passed today, they wait for tomorrow.
