@@ -59,12 +59,22 @@ pub fn routes() -> sql.Writable<Routes, sql.Everyone> { Routes.rows() }
 
 pub fn routes_for_job() -> owned.Whole<Routes, tables.Nobody> { Routes.whole() }
 
-// A statement can only read cages, parcels and manifests. They're written by `depot.update`.
+// A statement can only read cages, parcels and manifests. They're written by `depot.update`,
+// apart from the time when a cage left.
 
 pub type Cages {}
-Cages is tables.Shared { name = "cage" }
+
+Cages is tables.Shared {
+  name = "cage"
+  fixed = ["route", "number", "max_grams", "max_parcels", "is_sealed"]
+}
 
 pub fn cages() -> sql.Rows<Cages> { Cages.rows().read_only() }
+
+// A departure sets their `left_at`.
+pub fn cages_at_depot() -> sql.Writable<Cages, sql.Everyone> {
+  Cages.rows().where("left_at is null")
+}
 
 pub type Parcels {}
 Parcels is tables.Shared { name = "parcel" }

@@ -116,5 +116,35 @@ pub Migrations is db.Schema {
     db_rules.on_delete("cage_is_never_deleted", "cage", "false").ignorable(),
     db_rules.on_update("manifest_is_never_changed", "manifest", "false").ignorable(),
     db_rules.on_delete("manifest_is_never_deleted", "manifest", "false").ignorable(),
+    // An older build would send a truck off without noting that its cages had left.
+    db.step(
+      "add_cage_left_at",
+      """
+        alter table cage add left_at timestamptz,
+          add constraint cage_leaves_sealed check (is_sealed or left_at is null)
+        """,
+    ).block_rollback(),
+    db_rules.on_update(
+      "cage_changes_only_by_sealing_or_leaving",
+      "cage",
+      """
+        old.left_at is null and (not old.is_sealed or new.left_at is not null)
+          and new.route = old.route and new.number = old.number
+          and new.max_grams = old.max_grams and new.max_parcels = old.max_parcels
+        """,
+    ),
+    db_rules.drop("cage_changes_only_by_sealing"),
+    db.step(
+      "fill_cage_left_at",
+      """
+        update cage set left_at = manifest.sealed_at from manifest
+        where manifest.route = cage.route and manifest.cage = cage.number
+          and manifest.sealed_by = 'departure'
+        """,
+    ),
+    db.step(
+      "index_cages_at_depot",
+      "create index cage_at_depot on cage (route) where left_at is null",
+    ),
   ]
 }

@@ -61,6 +61,7 @@ fn try_write(database: db.Database, write: sql.Statement) -> Text {
 }
 
 const sealed = "500 raised by a trigger"
+const changed_cage = "500 it broke the rule cage_changes_only_by_sealing_or_leaving"
 
 test "no write puts a parcel in a second cage" {
   with_tables(database => {
@@ -117,12 +118,24 @@ test "no write reopens or deletes a cage, or changes its number or its caps" {
   ]
 
   with_tables(database => {
-    for update in updates {
-      expect try_write(database, update) == "500 it broke the rule cage_changes_only_by_sealing"
-    }
+    for update in updates { expect try_write(database, update) == changed_cage }
 
     expect try_write(database, "delete from cage where route = 'south' and number = 1")
       == "500 it broke the rule cage_is_never_deleted"
+  })
+}
+
+test "a cage leaves once, sealed, and with the caps that it had" {
+  with_tables(database => {
+    expect try_write(database, "update cage set left_at = now() where not is_sealed")
+      .contains("cage_leaves_sealed")
+    expect try_write(database, "update cage set left_at = now(), max_grams = 1 where is_sealed")
+      == changed_cage
+    expect try_write(database, "update cage set left_at = now() where is_sealed") == "saved"
+
+    expect try_write(database, "update cage set left_at = null where is_sealed") == changed_cage
+    expect try_write(database, "update cage set left_at = left_at + interval '1s' where is_sealed")
+      == changed_cage
   })
 }
 

@@ -21,7 +21,8 @@ import ./parcels
 import ./routes
 import ./scanners
 
-// These are all of our own writes. Only the first may touch a cage, a parcel or a manifest.
+// These are all of our own writes. Only the first may touch a cage, a parcel or a manifest, except
+// that `catch_up` notes when a cage left.
 claim never uses Db.write except [
   depot.update,
   parcels.lock_parcel,
@@ -31,6 +32,8 @@ claim never uses Db.write except [
   scanners.remove_scanner,
   scanners.remove_added_by,
 ]
+
+claim never uses access.cages_at_depot except [routes.catch_up]
 
 // No cage is changed until the transaction has locked all of the change's routes in one go, and has
 // seen to their trucks. The last case is a departure's own seals.

@@ -3,6 +3,7 @@ import concurrency_check
 import csv
 import json
 import keys { FakeKeys }
+import sql
 import tasks
 import time
 import server/access_test { Customer }
@@ -22,8 +23,9 @@ with Keys, KeyChecks = FakeKeys.with_keys([("DATABASE_URL", "".bytes)])
 
 fn password_of(name: Str) -> Text { "a long password for {name}" }
 
+const admin_settings: [Str] = ["ADMIN_NAME=admin", "ADMIN_PASSWORD=a long password for admin"]
+
 fn with_server(scene: fn()) {
-  admin_settings: [Str] = ["ADMIN_NAME=admin", "ADMIN_PASSWORD=a long password for admin"]
   test_db.run(main, database.Migrations.steps, settings: admin_settings, scene)
 }
 
@@ -774,6 +776,101 @@ test "a departure that passes while the server is off seals its cages afterward"
   })
 }
 
+// Returns the `left_at` of each of the route's cages, oldest first, or "null".
+fn left_ats(client: TestClient, route: Str = "north") -> List<Text> {
+  listed = client.get("/routes/{route}/cages")
+  times = List.filled_by(listed.int_at("items.size"), i => {
+    shown = client.get("/routes/{route}/cages/{listed.int_at("items.{i}.cage")}").json_at("left_at")
+    expect shown == listed.json_at("items.{i}.left_at")
+    shown.replace(`"`, "")
+  })
+
+  times.reversed()
+}
+
+const first_truck = "2027-03-01T18:00:00.000Z"
+
+test "a cage leaves with its route's next truck, whoever sealed it, and only once" {
+  with_depot(admin => {
+    _ = put_route(admin, "south", departure_time: "23:00")
+    for barcode in ["a", "b"] { _ = scan(admin, barcode, 600) }
+    _ = scan(admin, "c", 600, "south")
+    (early, _) = (seal(admin, 1), seal(admin, 1, "south"))
+    expect left_ats(admin) == ["null", "null"]
+
+    pass_departure()
+    _ = scan(admin, "d", 600)
+    expect left_ats(admin) == [first_truck, first_truck, "null"]
+    expect left_ats(admin, "south") == ["null"]
+    expect seal(admin, 1).body == early.body
+
+    kill()
+    wait(day * 3)
+    start([])
+    wait(3s)
+    expect left_ats(admin) == [first_truck, first_truck, "2027-03-02T18:00:00.000Z"]
+    expect left_ats(admin, "south") == ["2027-03-01T23:00:00.000Z"]
+  })
+}
+
+test "a sealed cage follows its truck's new time, until it has left" {
+  with_depot(admin => {
+    _ = scan(admin, "a", 100)
+    _ = seal(admin, 1)
+    _ = put_route(admin, "north", departure_time: "19:00")
+    pass_departure()
+    expect left_ats(admin) == ["null"]
+
+    move_clock(1h)
+    _ = put_route(admin, "north", departure_time: "23:00")
+    expect left_ats(admin) == ["2027-03-01T19:00:00.000Z"]
+  })
+}
+
+// What the build before `left_at` could have stored. On "north", a departure sealed cage 1 and a
+// supervisor cage 2, and cage 3 is open. On "south", the supervisor's came before the departure's.
+const old_rows: [Sql] = [
+  """
+    insert into route values
+      ('north', 1000, 3, '18:00', 'UTC', '2027-03-01T18:00Z'),
+      ('south', 1000, 3, '18:00', 'UTC', '2027-03-01T18:00Z')
+    """,
+  """
+    insert into cage values
+      ('north', 1, 1000, 3), ('north', 2, 1000, 3), ('north', 3, 1000, 3),
+      ('south', 1, 1000, 3), ('south', 2, 1000, 3)
+    """,
+  "insert into parcel values ('a', 'north', 1, 100), ('b', 'north', 2, 200), ('c', 'north', 3, 300)",
+  "update cage set is_sealed = true where number < 3",
+  """
+    insert into manifest values
+      ('north', 1, 100, 1, '2027-02-28T18:00Z', 'departure'),
+      ('north', 2, 200, 1, '2027-02-28T19:00Z', 'supervisor'),
+      ('south', 1, 0, 0, '2027-02-27T12:00Z', 'supervisor'),
+      ('south', 2, 0, 0, '2027-02-27T18:00Z', 'departure')
+    """,
+]
+
+fn with_old_depot(scene: fn(TestClient)) {
+  test_db.run(
+    main,
+    database.Migrations.steps[..16],
+    settings: admin_settings,
+    inserts: old_rows,
+    () => scene(log_in("admin")),
+  )
+}
+
+test "of the cages already stored, those that a departure sealed left then, and the rest go next" {
+  with_old_depot(admin => {
+    expect left_ats(admin) == ["2027-02-28T18:00:00.000Z", "null", "null"]
+    expect left_ats(admin, "south") == ["null", "2027-02-27T18:00:00.000Z"]
+    pass_departure()
+    expect left_ats(admin) == ["2027-02-28T18:00:00.000Z", first_truck, first_truck]
+    expect left_ats(admin, "south") == [first_truck, "2027-02-27T18:00:00.000Z"]
+  })
+}
+
 // ## Scanners and supervisors
 
 test "a scanner sorts parcels, and does nothing else" {
@@ -1271,6 +1368,7 @@ data ModelCage {
   max_grams: Int,
   max_parcels: Int,
   seal: ModelSeal? = none,
+  left_at: Text? = none,
   parcels: List<(Label, Int)> = [],
 }
 
@@ -1348,9 +1446,9 @@ fn Model.pass_hours(edit self, hours: Int) -> Text {
   for _ in 0..hours {
     seal = ModelSeal { by: "departure", at: @time(3) }
     for edit cage in @cages {
-      if @routes[cage.route].departure_hour == @hour % 24 and not cage.is_sealed() {
-        cage.seal = seal
-      }
+      if @routes[cage.route].departure_hour != @hour % 24 { continue }
+      if not cage.is_sealed() { cage.seal = seal }
+      if cage.left_at is none { cage.left_at = seal.at }
     }
 
     @hour += 1
@@ -1448,6 +1546,7 @@ fn Model.shown_lines(self) -> List<Text> {
       lines.push(
         "{cage.contents()}, up to {cage.max_parcels} of {cage.max_grams}, {cage.is_sealed()}"
       )
+      lines.push(cage.left_at else "null")
       lines.push(cage.manifest())
     }
   }
@@ -1470,6 +1569,7 @@ fn shown_lines(client: TestClient) -> List<Text> {
       cage = client.get("/routes/{route}/cages/{number}")
       caps = "{cage.int_at("max_parcels")} of {cage.int_at("max_grams")}"
       lines.push("{contents_in(cage)}, up to {caps}, {cage.json_at("is_sealed")}")
+      lines.push(time_text(cage.json_at("left_at").replace(`"`, "")))
       lines.push(manifest_in(manifest(client, number, route.name)))
     }
   }

@@ -25,19 +25,22 @@ pub fn add_routes(edit router: http.Router<Text>) {
 
 // ## Cages
 
-data Summary is Json, Row {
+data Summary is Row {
   route: Text,
   cage: Int,
   is_sealed: Bool,
+  left_at: Moment?,
   max_grams: Int,
   max_parcels: Int,
   total_grams: Int,
   parcel_count: Int,
 }
 
+Summary is Json { writes_null = true }
+
 fn summaries(route: RouteCode) -> sql.Rows<Summary> {
   """
-    select cage.route, cage.number as cage, is_sealed, max_grams, max_parcels, totals.*
+    select cage.route, cage.number as cage, is_sealed, left_at, max_grams, max_parcels, totals.*
     from {access.cages()} cross join lateral (
       select coalesce(sum(grams), 0)::bigint as total_grams, count(*) as parcel_count
       from {access.parcels()} where parcel.route = cage.route and parcel.cage = cage.number) totals

@@ -156,14 +156,15 @@ fn depart_on_time(_: Text, edit tx: Tx, code: Str) {
 
 fn is_due(route: Route, now: Moment) -> Bool { route.next_departure <= now }
 
-// If a locked route's truck is due, seals all of its open cages. Returns it with its next
-// departure. Read `now` once all of the change's routes are locked, since a truck may leave during
-// the wait.
+// If a locked route's truck is due, seals its open cages and sends all of its cages off. Returns it
+// with its next departure. Read `now` once all of the change's routes are locked, since a truck may
+// leave during the wait.
 fn catch_up(edit tx: Tx, route: Route, now: Moment) -> Route {
   claim if succeeds { result.next_departure > now }
 
   // A truck leaves only if it's due at `now`, which is up to the caller.
   claim before depot.update(_, _, _) { route.next_departure <= now }
+  claim before access.cages_at_depot() { route.next_departure <= now }
 
   if not is_due(route, now) { return route }
 
@@ -176,6 +177,10 @@ fn catch_up(edit tx: Tx, route: Route, now: Moment) -> Route {
       loaded => loaded.named.seal(route.next_departure, :departure),
     )
   }
+
+  tx.execute("""
+    update {access.cages_at_depot()} set left_at = {route.next_departure} where route = {route.code}
+    """)
 
   next_departure = schedule.next_departure(route.departure_time, route.time_zone, now)
   departed = Route { ..route, next_departure }
