@@ -807,7 +807,6 @@ test "a cage leaves with its route's next truck, whoever sealed it, and only onc
     kill()
     wait(day * 3)
     start([])
-    wait(3s)
     expect left_ats(admin) == [first_truck, first_truck, "2027-03-02T18:00:00.000Z"]
     expect left_ats(admin, "south") == ["2027-03-01T23:00:00.000Z"]
   })
@@ -824,6 +823,28 @@ test "a sealed cage follows its truck's new time, until it has left" {
     move_clock(1h)
     _ = put_route(admin, "north", departure_time: "23:00")
     expect left_ats(admin) == ["2027-03-01T19:00:00.000Z"]
+  })
+}
+
+test "a cage that's looked at ahead of the job has left, and has its manifest" {
+  with_depot(admin => {
+    _ = scan(admin, "a", 100)
+    get_ahead_of_job()
+    (path, field) = each(("cages", "items.0.left_at"), ("cages/1", "left_at"))
+    expect admin.get("/routes/north/{path}").text_at(field) == first_truck
+    expect manifest(admin, 1).status() == 200
+  })
+}
+
+test "a route whose departure fails can still be looked at" {
+  with_depot(admin => {
+    _ = scan(admin, "a", 1_000)
+    with db.Pool = db.new_pool(), db.Db = test_db.of_scene() {
+      db.transaction(tx => tx.execute("update parcel set grams = 1001"))
+    }
+
+    get_ahead_of_job()
+    expect left_ats(admin) == ["null"]
   })
 }
 

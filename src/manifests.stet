@@ -14,8 +14,8 @@ import ./depot { CageId, Chosen }
 import ./routes { Paging, RouteCode }
 
 pub fn add_routes(edit router: http.Router<Text>) {
-  router.query("GET /routes/:route/cages", list_cages)
-  router.query("GET /routes/:route/cages/:number", show_cage)
+  router.read("GET /routes/:route/cages", list_cages)
+  router.read("GET /routes/:route/cages/:number", show_cage)
   router.query("GET /routes/:route/cages/:number/manifest", show_manifest)
   router.query("GET /routes/:route/cages/:number/manifest.csv", download_manifest)
 
@@ -56,14 +56,7 @@ fn summary_of(edit tx: Tx, route: RouteCode, number: Int) -> Summary {
 type Status = open | sealed
 data Filter is http.Query { status: Status? = none }
 
-fn list_cages(
-  _: Supervisor,
-  edit tx: Tx,
-  route: RouteCode,
-  filter: Filter,
-  paging: Paging,
-) -> Page<Summary> {
-  _ = routes.find(edit tx, route)
+fn list_cages(_: Supervisor, route: RouteCode, filter: Filter, paging: Paging) -> Page<Summary> {
   var rows = summaries(route)
   if filter.status is some(status) {
     rows = rows.where(match status {
@@ -72,17 +65,22 @@ fn list_cages(
     })
   }
 
-  tx.page<Summary>(rows, "cage desc", paging.page())
+  routes.wait_for_trucks(routes.named(route))
+  db.snapshot(tx => {
+    _ = routes.find(edit tx, route)
+    tx.page<Summary>(rows, "cage desc", paging.page())
+  })
 }
 
 data Line is Json, Row { barcode: Text, grams: Grams }
 data Contents is Json { summary: format.Flat<Summary>, parcels: List<Line> }
 
-fn show_cage(_: Supervisor, edit tx: Tx, route: RouteCode, number: Int) -> Contents {
-  Contents {
+fn show_cage(_: Supervisor, route: RouteCode, number: Int) -> Contents {
+  routes.wait_for_trucks(routes.named(route))
+  db.snapshot(tx => Contents {
     summary: format.Flat(summary_of(edit tx, route, number)),
     parcels: lines_of(edit tx, route, number),
-  }
+  })
 }
 
 fn lines_of(edit tx: Tx, route: RouteCode, number: Int) -> List<Line> {

@@ -2,6 +2,7 @@
 import error
 import json { Json }
 import sql { Row }
+import tasks
 import time { TimeOfDay }
 import server/db { Page, Tx }
 import server/http
@@ -153,6 +154,18 @@ fn depart_on_time(_: Text, edit tx: Tx, code: Str) {
   // This server's clock may be behind the one that found the truck to be due.
   _ = catch_up(edit tx, route, max(Clock.now(), route.next_departure))
 }
+
+// A read can't send a truck off, so this waits for the job to, if any of these routes' is due. It
+// gives up after 5 s, so that a route whose departure fails can still be looked at.
+pub fn wait_for_trucks(routes: sql.Rows<Routes>) {
+  due = routes.where("next_departure <= {Clock.now()}")
+  for _ in 0..100 {
+    if db.one<Text>("select code from {due} limit 1") is none { return }
+    _ = tasks.sleep(50ms)
+  }
+}
+
+pub fn named(code: Str) -> sql.Rows<Routes> { access.routes().read_only().where("code = {code}") }
 
 fn is_due(route: Route, now: Moment) -> Bool { route.next_departure <= now }
 
