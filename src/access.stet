@@ -80,7 +80,7 @@ pub type Parcels {}
 Parcels is tables.Shared { name = "parcel" }
 
 pub Parcels is row_ids.Table {
-  fn column() -> row_ids.Column { Parcels.whole().ids_in("barcode") }
+  fn column() -> row_ids.Column { Parcels.whole().ids_in("id") }
 }
 
 pub fn parcels() -> sql.Rows<Parcels> { Parcels.rows().read_only() }

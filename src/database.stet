@@ -146,5 +146,75 @@ pub Migrations is db.Schema {
       "index_cages_at_depot",
       "create index cage_at_depot on cage (route) where left_at is null",
     ),
+    // From here on a parcel has a row for each trip. A return needs its trip's cage to have left,
+    // and a later trip needs the return before it. So only the latest can be in a cage that hasn't
+    // left, whoever writes it.
+    db.step(
+      "add_parcel_trip",
+      """
+        alter table parcel add trip bigint not null default 1 check (trip > 0),
+          drop constraint parcel_pkey, add constraint parcel_pkey primary key (barcode, trip)
+        """,
+    ),
+    // A reply that's kept for repeats needs one column that names its row. A first trip's is just
+    // the barcode, as in the replies that are kept already. No barcode has a space.
+    db.step(
+      "add_parcel_id",
+      """
+        alter table parcel add id text not null unique generated always as (
+          case when trip = 1 then barcode else barcode || ' ' || trip::text end) stored
+        """,
+    ),
+    // `is_back` is false while the parcel has a later trip. It lets a list skip past returns.
+    db.step(
+      "create_parcel_return",
+      """
+        create table parcel_return (
+          barcode text not null,
+          trip bigint not null,
+          reason text not null,
+          returned_at timestamptz not null,
+          is_held boolean not null,
+          is_back boolean not null default true,
+          primary key (barcode, trip));
+        create index parcel_back on parcel_return (returned_at, barcode collate "C") where is_back;
+        create function follow_returns() returns trigger
+        language plpgsql set search_path from current as $$
+        begin
+          if old.trip > 1 then
+            update parcel_return set is_back = true
+            where barcode = old.barcode and trip = old.trip - 1;
+          end if;
+          if new.trip > 1 then
+            update parcel_return set is_back = false
+            where barcode = new.barcode and trip = new.trip - 1 and not is_held;
+            if not found then
+              raise 'that parcel isn''t back, or is held' using constraint = 'follow_returns';
+            end if;
+          end if;
+          return null;
+        end $$;
+        create trigger follow_returns after insert or update of barcode, trip or delete on parcel
+          for each row execute function follow_returns()
+        """,
+    ),
+    db_rules.on_insert(
+      "return_follows_leaving",
+      "parcel_return",
+      """
+        exists (
+          select 1 from parcel join cage on cage.route = parcel.route and cage.number = parcel.cage
+          where parcel.barcode = new.barcode and parcel.trip = new.trip and cage.left_at is not null)
+        """,
+    ),
+    db_rules.on_update(
+      "return_is_never_rewritten",
+      "parcel_return",
+      """
+        new.barcode = old.barcode and new.trip = old.trip and new.reason = old.reason
+          and new.returned_at = old.returned_at and (old.is_held or not new.is_held)
+        """,
+    ),
+    db_rules.on_delete("return_is_never_deleted", "parcel_return", "false"),
   ]
 }

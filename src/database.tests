@@ -157,3 +157,80 @@ test "parcels go into, between and out of open cages" {
 
   with_tables(database => for write in writes { expect try_write(database, write) == "saved" })
 }
+
+// ## Trips
+
+const send_off: Sql = "update cage set left_at = now() where route = 'north' and number = 1"
+
+fn check_in(database: db.Database, barcode: Str, trip: Int, is_held: Bool = false) -> Text {
+  try_write(
+    database,
+    "insert into parcel_return values ({barcode}, {trip}, 'not_home', now(), {is_held})",
+  )
+}
+
+fn cage_again(database: db.Database, trip: Int, route: Str = "south", cage: Int = 1) -> Text {
+  try_write(database, "insert into parcel values ('gone', {route}, {cage}, 400, {trip})")
+}
+
+const not_back = "500 raised by a trigger"
+
+test "no write checks in a parcel whose cage hasn't left" {
+  with_tables(database => {
+    not_left = "500 it broke the rule return_follows_leaving"
+    expect check_in(database, "gone", 1) == not_left
+    expect try_write(database, "{send_off}") == "saved"
+    for (barcode, trip) in [("here", 1), ("gone", 2), ("other", 1)] {
+      expect check_in(database, barcode, trip) == not_left
+    }
+
+    expect check_in(database, "gone", 1) == "saved"
+  })
+}
+
+test "no write sends a parcel out again, except once for each return that isn't held" {
+  with_tables(database => {
+    expect try_write(database, "{send_off}") == "saved"
+    expect cage_again(database, 2) == not_back
+    expect try_write(database, "update parcel set trip = 2 where barcode = 'here'") == not_back
+
+    expect check_in(database, "gone", 1, is_held: true) == "saved"
+    expect cage_again(database, 2) == not_back
+    expect try_write(database, "update parcel set barcode = 'gone', trip = 2 where cage = 2")
+      == not_back
+
+    expect try_write(database, "update parcel_return set is_held = false") == "saved"
+    expect cage_again(database, 2) == "saved"
+    for trip in [1, 2] {
+      expect cage_again(database, trip, "north", 2)
+        == "409 it already exists (violates parcel_pkey)"
+    }
+
+    expect cage_again(database, 3, "north", 2) == not_back
+    expect cage_again(database, 0, "north", 2).contains("parcel_trip_check")
+  })
+}
+
+test "no write changes a return, or the cage that it left in" {
+  updates: List<sql.Statement> = [
+    "update parcel_return set barcode = 'here'",
+    "update parcel_return set trip = 2",
+    "update parcel_return set reason = 'damaged'",
+    "update parcel_return set returned_at = returned_at + interval '1s'",
+    "update parcel_return set is_held = true",
+  ]
+
+  with_tables(database => {
+    expect try_write(database, "{send_off}") == "saved"
+    expect check_in(database, "gone", 1) == "saved"
+    for update in updates {
+      expect try_write(database, update) == "500 it broke the rule return_is_never_rewritten"
+    }
+
+    expect try_write(database, "delete from parcel_return")
+      == "500 it broke the rule return_is_never_deleted"
+    expect try_write(database, "truncate parcel_return") == "500 it failed"
+    expect try_write(database, "delete from parcel where barcode = 'gone'") == sealed
+    expect try_write(database, "update parcel set trip = 2 where barcode = 'gone'") == sealed
+  })
+}
