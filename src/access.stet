@@ -89,3 +89,10 @@ pub type Manifests {}
 Manifests is tables.Shared { name = "manifest" }
 
 pub fn manifests() -> sql.Rows<Manifests> { Manifests.rows().read_only() }
+
+// These are written by src/returns.stet, apart from `is_back`, which the database sets.
+
+pub type Returns {}
+Returns is tables.Shared { name = "parcel_return" }
+
+pub fn returns() -> sql.Writable<Returns, sql.Everyone> { Returns.rows() }

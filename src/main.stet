@@ -18,6 +18,7 @@ import ./database
 import ./depot
 import ./manifests
 import ./parcels
+import ./returns
 import ./routes
 import ./scanners
 
@@ -26,6 +27,7 @@ import ./scanners
 claim never uses Db.write except [
   depot.update,
   parcels.lock_parcel,
+  returns.add_return,
   routes.put_route,
   routes.catch_up,
   scanners.add_scanner,
@@ -72,6 +74,7 @@ fn add_routes(edit router: http.Router<Text>) {
   scanners.add_routes(edit router)
   routes.add_routes(edit router)
   parcels.add_routes(edit router)
+  returns.add_routes(edit router)
   manifests.add_routes(edit router)
   router.health("/healthz", () => true)
 }

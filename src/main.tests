@@ -106,6 +106,10 @@ fn take_out(client: TestClient, barcode: Str) -> Reply {
   client.post("/removals", json.object().put("barcode", barcode).finish())
 }
 
+fn check_in(client: TestClient, barcode: Str, reason: Str = "not_home") -> Reply {
+  client.post("/returns", json.object().put("barcode", barcode).put("reason", reason).finish())
+}
+
 fn look_up(client: TestClient, barcode: Str) -> Reply {
   client.get("/parcels?barcode={barcode.percent_encode()}")
 }
@@ -892,6 +896,78 @@ test "of the cages already stored, those that a departure sealed left then, and 
   })
 }
 
+// ## Returns
+
+// Describes a parcel's view, as in "returned after not_home north 1 400", or else the refusal.
+fn state(reply: Reply) -> Text {
+  if reply.status() != 200 { return outcome(reply) }
+  var text = reply.text_at("status")
+  if ["route", "cage", "grams"].any(field => reply.json_at(field) != "null") {
+    text.add(" in {outcome(reply)} {reply.int_at("grams")}")
+  }
+
+  for i in 0..reply.int_at("returns.size") {
+    at = "returns.{i}"
+    text.add(if i == 0 { " after " } else { ", " })
+    text.add("{reply.text_at("{at}.reason")} {reply.text_at("{at}.route")}")
+    text.add(" {reply.int_at("{at}.cage")} {reply.int_at("{at}.grams")}")
+  }
+
+  text
+}
+
+// Sets the route's departure a moment ahead, lets that pass, and returns its time.
+fn send_truck(client: TestClient, code: Str = "north", max_grams: Int = 1_000) -> Text {
+  soon = "{Clock.now() + 2s}"[11..19]
+  leaves_at = put_route(client, code, max_grams, departure_time: soon).text_at("next_departure")
+  move_clock(2s)
+  leaves_at
+}
+
+test "a parcel is checked in once its cage has left, and is then in no cage" {
+  with_depot(admin => {
+    scanner = add_scanner(admin, "dock 1")
+    for barcode in ["a", "b"] { _ = scan(scanner, barcode, 600) }
+    sealed = seal(admin, 1)
+    expect state(look_up(scanner, "a")) == "caged in north 1 600"
+    for barcode in ["a", "b"] { expect state(check_in(scanner, barcode)) == "409 not_left" }
+    expect state(check_in(scanner, "z")) == "404 unknown_parcel"
+    for reason in ["lost", "", "NOT_HOME"] { expect check_in(scanner, "a", reason).status() == 400 }
+
+    pass_departure()
+    expect state(look_up(scanner, "a")) == "left in north 1 600"
+    before = Clock.now()
+    back = check_in(scanner, "a")
+    expect state(back) == "returned after not_home north 1 600"
+    returned_at = time.parse(back.text_at("returns.0.returned_at")) else panic("a time")
+    expect before <= returned_at <= Clock.now()
+
+    wait(5s)
+    expect check_in(scanner, "a").body == back.body and look_up(scanner, "a").body == back.body
+    expect state(check_in(scanner, "a", "damaged")) == "409 already_returned"
+    for route in ["north", "south"] {
+      expect outcome(move(scanner, "a", route)) == "404 unknown_parcel"
+    }
+
+    expect outcome(take_out(scanner, "a")) == "404 unknown_parcel"
+    expect outcome(scan(scanner, "b", 600)) == "409 sealed"
+    expect manifest(admin, 1).body == sealed.body
+  })
+}
+
+test "a parcel that's looked up or checked in ahead of the job has left" {
+  with_depot(admin => {
+    _ = scan(admin, "a", 100)
+    get_ahead_of_job()
+    match each(0..2) {
+      0 => expect state(look_up(admin, "a")) == "left in north 1 100"
+      else => expect state(check_in(admin, "a")) == "returned after not_home north 1 100"
+    }
+
+    expect manifest(admin, 1).text_at("sealed_at") == first_truck
+  })
+}
+
 // ## Scanners and supervisors
 
 test "a scanner sorts parcels, and does nothing else" {
@@ -1193,6 +1269,8 @@ test "nobody else can tell which password a supervisor chose" {
         () => try_change_password(ann, "another one, and rather longer"),
       )
 
+      for outsider in [admin, scanner, anonymous()] { _ = check_in(outsider, "a") }
+
       // Logging in with it is meant to tell.
       _ = ann.post("/login", `{"name":"ann","password":"known to ann alone"}`)
     },
@@ -1339,12 +1417,18 @@ fn set_up_shift(name: Str) -> Customer {
   _ = move(scanner, "{name}-parcel-2", second)
   _ = take_out(scanner, "{name}-parcel-3")
 
+  _ = put_route(supervisor, "{name}-3")
+  reasons = ["not_home", "missed_truck", "refused", "bad_address", "damaged"]
+  for reason in reasons { _ = scan(scanner, "{name}-{reason}", 100, "{name}-3") }
+  _ = send_truck(supervisor, "{name}-3")
+  for reason in reasons { _ = check_in(scanner, "{name}-{reason}", reason) }
+
   Customer {
     people: [supervisor, scanner],
     staff: [admin],
     staff_only: ["/supervisors/*"],
     refused: [
-      (scanner, "/* except /scans /moves /removals /parcels /login /healthz"),
+      (scanner, "/* except /scans /moves /removals /parcels /returns /login /healthz"),
       (anonymous(), "/* except /login /healthz"),
     ],
   }

@@ -1,6 +1,5 @@
 // What a sorter does with a parcel. A barcode may have any punctuation, so it's never in a path.
 import json { Json }
-import sql { Row }
 import server/db { Tx }
 import server/http { Response }
 import server/row
@@ -10,41 +9,35 @@ import ./access { Parcels, Routes, Sorter }
 import ./cages { Grams, Parcel, Placed }
 import ./depot { CageId, Chosen }
 import ./routes { RouteCode }
+import ./trips { Barcode, Trip, View }
 
 pub fn add_routes(edit router: http.Router<Text>) {
   router.with(access.for_sorters, group => {
-    group.query("GET /parcels", find_parcel)
+    group.read("GET /parcels", find_parcel)
     group.change("POST /scans", scan)
     group.change("POST /moves", move)
     group.change("POST /removals", take_out)
   })
 }
 
-// With white space, as when a scanner adds a line ending, one label could pass for two parcels.
-type Barcode = Text
-  where 1 <= it.size <= 200 and it.bytes.all(byte => byte is '!'..='~'),
-    "must be 1 to 200 ASCII letters, digits and punctuation marks"
-
-// Where a parcel is.
-data Placement is Json, Row { barcode: Id<Parcels>, grams: Grams, route: Id<Routes>, cage: Int }
-
-fn Placement.cage_id(self) -> CageId { CageId { route: @route.value, number: @cage } }
-
-fn placement_of(edit tx: Tx, barcode: Barcode) -> Placement? {
-  tx.one<Placement>("select * from {access.parcels()} where barcode = {barcode}")
-}
-
 // Makes requests about one parcel take turns, even if it has no row yet. Call it before locking any
 // route, so that no two requests wait for each other.
-fn lock_parcel(edit tx: Tx, barcode: Barcode) -> Placement? {
+pub fn lock_parcel(edit tx: Tx, barcode: Barcode) -> Trip? {
   tx.execute("select pg_advisory_xact_lock(hashtextextended(current_schema() || {barcode}, 0))")
-  placement_of(edit tx, barcode)
+  trips.latest(edit tx, barcode)
 }
 
-fn is_in_sealed_cage(edit tx: Tx, placement: Placement) -> Bool {
+// Like `lock_parcel`, for a parcel that has to be in a cage.
+fn lock_in_cage(edit tx: Tx, barcode: Barcode) -> Trip {
+  trip = lock_parcel(edit tx, barcode) else fail depot.error_for(:unknown_parcel)
+  if trip.is_back() { fail depot.error_for(:unknown_parcel) }
+  trip
+}
+
+fn is_in_sealed_cage(edit tx: Tx, trip: Trip) -> Bool {
   row.required(tx.one<Bool>("""
     select is_sealed from {access.cages()}
-    where route = {placement.route} and number = {placement.cage}
+    where route = {trip.route} and number = {trip.cage}
     """))
 }
 
@@ -63,8 +56,9 @@ fn cages_to_fill(edit tx: Tx, route: RouteCode) -> Chosen {
 
 data Wanted is http.Query { barcode: Barcode }
 
-fn find_parcel(_: Sorter, edit tx: Tx, wanted: Wanted) -> Placement {
-  placement_of(edit tx, wanted.barcode) else fail depot.error_for(:unknown_parcel)
+fn find_parcel(_: Sorter, wanted: Wanted) -> View {
+  routes.wait_for_trucks(trips.route_of(wanted.barcode))
+  db.snapshot(tx => trips.view_of(edit tx, wanted.barcode))
 }
 
 // A sorter's answer. `is_new_cage` tells them to fetch an empty one.
@@ -76,23 +70,23 @@ data Directions is Json {
   is_new_cage: Bool,
 }
 
-fn directions_to(placement: Placement, is_new_cage: Bool) -> Directions {
-  Placement { barcode, grams, route, cage } = placement
+fn directions_to(trip: Trip, is_new_cage: Bool) -> Directions {
+  Trip { barcode, grams, route, cage, .. } = trip
   Directions { barcode, grams, route, cage, is_new_cage }
 }
 
 data Scan is Json { barcode: Barcode, grams: Grams, route: RouteCode }
 
 fn scan(_: Sorter, edit tx: Tx, new: Scan) -> Directions {
-  if lock_parcel(edit tx, new.barcode) is some(placement) {
+  if lock_parcel(edit tx, new.barcode) is some(trip) {
     // Nothing moves, but the parcel's own truck may have left.
-    _ = routes.lock_for_move(edit tx, from: placement.route.value, to: new.route)
-    if is_in_sealed_cage(edit tx, placement) { fail depot.error_for(:sealed) }
+    _ = routes.lock_for_move(edit tx, from: trip.route.value, to: new.route)
+    if is_in_sealed_cage(edit tx, trip) { fail depot.error_for(:sealed) }
 
     // Sorters scan twice, and scanners send again when a reply is lost.
-    is_repeat = placement.route.value == new.route and placement.grams == new.grams
+    is_repeat = trip.route.value == new.route and trip.grams == new.grams
     if not is_repeat { fail depot.error_for(:already_caged) }
-    return directions_to(placement, is_new_cage: false)
+    return directions_to(trip, is_new_cage: false)
   }
 
   route = routes.lock(edit tx, new.route)
@@ -100,14 +94,14 @@ fn scan(_: Sorter, edit tx: Tx, new: Scan) -> Directions {
     loaded.place(new.barcode, Parcel { grams: new.grams }, route.caps())
   })
 
-  directions_to(row.required(placement_of(edit tx, new.barcode)), placed is :in_new_cage)
+  directions_to(row.required(trips.latest(edit tx, new.barcode)), placed is :in_new_cage)
 }
 
 data Move is Json { barcode: Barcode, route: RouteCode }
 
 // Sends a missorted parcel to the right route. If it's there already, it stays in its cage.
 fn move(_: Sorter, edit tx: Tx, wanted: Move) -> Directions {
-  from = lock_parcel(edit tx, wanted.barcode) else fail depot.error_for(:unknown_parcel)
+  from = lock_in_cage(edit tx, wanted.barcode)
   route = routes.lock_for_move(edit tx, from: from.route.value, to: wanted.route)
   if from.route.value == wanted.route {
     if is_in_sealed_cage(edit tx, from) { fail depot.error_for(:sealed) }
@@ -116,14 +110,14 @@ fn move(_: Sorter, edit tx: Tx, wanted: Move) -> Directions {
 
   chosen = Chosen { ..cages_to_fill(edit tx, wanted.route), named: from.cage_id() }
   placed = depot.update(edit tx, chosen, loaded => loaded.move(wanted.barcode, route.caps()))
-  directions_to(row.required(placement_of(edit tx, wanted.barcode)), placed is :in_new_cage)
+  directions_to(row.required(trips.latest(edit tx, wanted.barcode)), placed is :in_new_cage)
 }
 
 data Removal is Json { barcode: Barcode }
 
 // Forgets the parcel, so that it can be scanned afresh, as when its weight was wrong.
 fn take_out(_: Sorter, edit tx: Tx, wanted: Removal) {
-  from = lock_parcel(edit tx, wanted.barcode) else fail depot.error_for(:unknown_parcel)
+  from = lock_in_cage(edit tx, wanted.barcode)
   _ = routes.lock(edit tx, from.route.value)
   _ = depot.update(
     edit tx,
