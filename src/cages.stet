@@ -8,8 +8,12 @@ pub type Grams = Int where 1 <= it <= 1_000_000_000
 pub type ParcelCap = Int where 1 <= it <= 2_000
 
 pub data Caps is Row { max_grams: Grams, max_parcels: ParcelCap }
-pub data Cage is Row { caps: Caps, is_sealed: Bool = false }
-pub data Parcel is Row { grams: Grams }
+
+pub data Cage is Row { caps: Caps, is_sealed: Bool = false, left_at: Moment? = none }
+  where is_sealed or left_at is none
+
+// `trip` is 1 at first, and one more each time that the parcel goes out after coming back.
+pub data Parcel is Row { grams: Grams, trip: Int = 1 }
 
 pub type Sealer = supervisor | departure
 pub Sealer is Json, Row
@@ -49,7 +53,13 @@ pub fn Load.is_valid(self) -> Bool {
 fn Load.is_unused(self) -> Bool { @cage is none and @parcels.is_empty() and @manifest is none }
 
 fn Cages.holds(self, barcode: Str) -> Bool {
-  @named.parcels.has(barcode) or @current.parcels.has(barcode) or @next.parcels.has(barcode)
+  @named.holds(barcode) or @current.holds(barcode) or @next.holds(barcode)
+}
+
+// A cage that has left goes on listing its parcels, even those that have come back.
+fn Load.holds(self, barcode: Str) -> Bool {
+  if @cage is some(cage) and cage.left_at is not none { return false }
+  @parcels.has(barcode)
 }
 
 fn Load.has_room_for(self, parcel: Parcel) -> Bool {
@@ -65,6 +75,12 @@ fn Load.has_room_for(self, parcel: Parcel) -> Bool {
 pub spec fn weight_of(load: Load) -> Int { maps.sum(load.parcels, parcel => parcel.grams) }
 
 spec fn is_open(load: Load) -> Bool { load.cage is some(cage) and not cage.is_sealed }
+
+pub spec fn has_left(load: Load) -> Bool { load.cage is some(cage) and cage.left_at is not none }
+
+pub spec fn is_waiting_in(load: Load, barcode: Str) -> Bool {
+  load.parcels.has(barcode) and not has_left(load)
+}
 
 spec fn could_take(load: Load, parcel: Parcel) -> Bool {
   load.cage is some(cage)
@@ -105,8 +121,9 @@ pub fn Cages.place(edit self, barcode: Str, parcel: Parcel, caps: Caps) -> Place
   // No cage is opened while the current one could take the parcel.
   claim if succeeds { (result is :in_current) == could_take(old @current, parcel) }
 
-  // A new parcel is refused only if neither the current cage nor an empty one could take it.
-  claim if not (old @named.parcels).has(barcode) and not (old @current.parcels).has(barcode) {
+  // A parcel that's new or back is refused only if neither the current cage nor an empty one could
+  // take it.
+  claim if not is_waiting_in(old @named, barcode) and not is_waiting_in(old @current, barcode) {
     succeeds == (could_take(old @current, parcel) or parcel.grams <= caps.max_grams)
   }
 
@@ -149,7 +166,7 @@ pub fn Cages.move(edit self, barcode: Str, caps: Caps) -> Placed {
 
   // A parcel can leave any open cage, unless neither the current cage nor an empty one could take
   // it.
-  claim if not (old @current.parcels).has(barcode) {
+  claim if not is_waiting_in(old @current, barcode) {
     succeeds
       == (is_open(old @named)
         and (old @named.parcels).get(barcode) is some(parcel)

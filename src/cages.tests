@@ -57,3 +57,14 @@ test "a parcel comes out of an open cage, and not a sealed one" {
   load.seal(Moment.epoch(), :supervisor)
   expect load.take_out("p0") fails Refusal.sealed
 }
+
+test "a parcel that a sealed cage lists is placed again only if that cage has left" {
+  var cages = Cages { current: load_of([200]) }
+  again = Parcel { grams: 250, trip: 2 }
+  cages.current.seal(Moment.epoch(), :supervisor)
+  expect cages.place("p0", again, caps) fails Refusal.already_caged
+
+  cages.current.cage = Cage { caps, is_sealed: true, left_at: Moment.epoch() }
+  expect cages.place("p0", again, caps) == :in_new_cage
+  expect cages.current.parcels["p0"] == Parcel { grams: 200 } and cages.next.parcels["p0"] == again
+}

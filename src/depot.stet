@@ -66,7 +66,8 @@ fn keep_rules<T: Owned>(edit loaded: Cages, change: pure fn(edit Cages) -> T fai
   claim if succeeds { keeps_cage_rules(old loaded.current, loaded.current) }
   claim if succeeds { keeps_cage_rules(old loaded.next, loaded.next) }
 
-  // The table's primary key extends this to the cages that aren't loaded.
+  // No parcel is in two cages that haven't left. The database extends this to those that aren't
+  // loaded.
   claim every barcode: Text {
     if succeeds and places_of(old loaded, barcode) <= 1 { places_of(loaded, barcode) <= 1 }
   }
@@ -96,7 +97,10 @@ pub proof fn check_matches_rules(load: Load) {
 }
 
 spec fn keeps_cage_rules(was: Load, now: Load) -> Bool {
-  keeps_caps(was, now) and keeps_seal(was, now) and (not adds_up(was) or adds_up(now))
+  keeps_caps(was, now)
+    and keeps_seal(was, now)
+    and (not adds_up(was) or adds_up(now))
+    and cages.has_left(now) == cages.has_left(was)
 }
 
 spec fn is_sealed(load: Load) -> Bool { load.cage is some(cage) and cage.is_sealed }
@@ -146,5 +150,5 @@ spec fn places_of(loaded: Cages, barcode: Str) -> Int {
 }
 
 spec fn count_in(load: Load, barcode: Str) -> Int {
-  if load.parcels.has(barcode) { 1 } else { 0 }
+  if cages.is_waiting_in(load, barcode) { 1 } else { 0 }
 }

@@ -968,6 +968,79 @@ test "a parcel that's looked up or checked in ahead of the job has left" {
   })
 }
 
+// All that a supervisor can see of a sealed cage.
+fn record_of(admin: TestClient, number: Int, route: Str = "north") -> List<Text> {
+  ["", "/manifest", "/manifest.csv"].map(
+    end => admin.get("/routes/{route}/cages/{number}{end}").body
+  )
+}
+
+test "a parcel that's back goes out like a new one, and its old cage still shows it" {
+  with_depot(admin => {
+    for barcode in ["a", "b"] { _ = scan(admin, barcode, 400) }
+    _ = send_truck(admin)
+    went = record_of(admin, 1)
+    back = check_in(admin, "a")
+    expect told(scan(admin, "a", 1_001)) == "422 too_heavy"
+    expect told(scan(admin, "a", 500)) == "north 2, new"
+    expect told(scan(admin, "a", 500)) == "north 2"
+    expect told(scan(admin, "a", 400)) == "409 already_caged"
+    expect state(check_in(admin, "a")) == "409 not_left"
+
+    expect take_out(admin, "a").status() == 204
+    expect look_up(admin, "a").body == back.body
+    expect told(scan(admin, "a", 600)) == "north 2"
+    expect told(move(admin, "a", "south")) == "south 1, new"
+    expect state(look_up(admin, "a")) == "caged in south 1 600 after not_home north 1 400"
+
+    _ = send_truck(admin, "south")
+    expect told(scan(admin, "a", 600)) == "409 sealed"
+    expect state(check_in(admin, "a", "missed_truck"))
+      == "returned after not_home north 1 400, missed_truck south 1 600"
+    expect state(check_in(admin, "a", "not_home")) == "409 already_returned"
+    expect record_of(admin, 1) == went and seal(admin, 1).body == went[1]
+  })
+}
+
+fn with_key(client: TestClient, key: Str) -> TestClient {
+  client.with_header("idempotency-key", key)
+}
+
+test "a scan or a check-in that's sent again under its key does nothing, on any later trip" {
+  with_depot(admin => {
+    scanned = scan(with_key(admin, "first scan"), "a", 100)
+    _ = send_truck(admin)
+    back = check_in(with_key(admin, "return"), "a")
+    expect scan(with_key(admin, "first scan"), "a", 100).body == scanned.body
+    expect look_up(admin, "a").body == back.body
+
+    again = scan(with_key(admin, "second scan"), "a", 100)
+    expect scan(with_key(admin, "second scan"), "a", 100).body == again.body
+    _ = take_out(admin, "a")
+    expect outcome(scan(with_key(admin, "second scan"), "a", 100)) == "409 already_done"
+    expect look_up(admin, "a").body == back.body
+
+    _ = scan(admin, "a", 100)
+    _ = send_truck(admin)
+    expect check_in(with_key(admin, "return"), "a").body == back.body
+    expect state(look_up(admin, "a")) == "left in north 2 100 after not_home north 1 100"
+  })
+}
+
+test "an old parcel is checked in and goes out again, once its cage has left" {
+  with_old_depot(admin => {
+    expect state(check_in(admin, "a")) == "returned after not_home north 1 100"
+    expect told(scan(admin, "a", 150)) == "north 3"
+    for barcode in ["b", "c"] { expect state(check_in(admin, barcode)) == "409 not_left" }
+    pass_departure()
+    for barcode in ["b", "c"] { expect check_in(admin, barcode).status() == 200 }
+    expect [1, 2].map(number => manifest_in(manifest(admin, number))) == [
+      `north 1 has 1 of 100: [{"barcode":"a","grams":100}], sealed by departure at 2027-02-28T18:0`,
+      `north 2 has 1 of 200: [{"barcode":"b","grams":200}], sealed by supervisor at 2027-02-28T19:0`,
+    ]
+  })
+}
+
 // ## Scanners and supervisors
 
 test "a scanner sorts parcels, and does nothing else" {

@@ -62,7 +62,8 @@ fn find_parcel(_: Sorter, wanted: Wanted) -> View {
 }
 
 // A sorter's answer. `is_new_cage` tells them to fetch an empty one.
-data Directions is Json {
+data Directions {
+  trip: Id<Parcels>?,
   barcode: Id<Parcels>,
   grams: Grams,
   route: Id<Routes>,
@@ -70,15 +71,20 @@ data Directions is Json {
   is_new_cage: Bool,
 }
 
+// The trip isn't shown. It's there so that a repeat can tell if the parcel has been taken out.
+Directions is Json { skip trip }
+Directions is row_ids.Searchable
+
 fn directions_to(trip: Trip, is_new_cage: Bool) -> Directions {
-  Trip { barcode, grams, route, cage, .. } = trip
-  Directions { barcode, grams, route, cage, is_new_cage }
+  Trip { id, barcode, grams, route, cage, .. } = trip
+  Directions { trip: id, barcode, grams, route, cage, is_new_cage }
 }
 
 data Scan is Json { barcode: Barcode, grams: Grams, route: RouteCode }
 
 fn scan(_: Sorter, edit tx: Tx, new: Scan) -> Directions {
-  if lock_parcel(edit tx, new.barcode) is some(trip) {
+  latest = lock_parcel(edit tx, new.barcode)
+  if latest is some(trip) and not trip.is_back() {
     // Nothing moves, but the parcel's own truck may have left.
     _ = routes.lock_for_move(edit tx, from: trip.route.value, to: new.route)
     if is_in_sealed_cage(edit tx, trip) { fail depot.error_for(:sealed) }
@@ -90,8 +96,9 @@ fn scan(_: Sorter, edit tx: Tx, new: Scan) -> Directions {
   }
 
   route = routes.lock(edit tx, new.route)
+  parcel = Parcel { grams: new.grams, trip: (latest?.number else 0) + 1 }
   placed = depot.update(edit tx, cages_to_fill(edit tx, new.route), loaded => {
-    loaded.place(new.barcode, Parcel { grams: new.grams }, route.caps())
+    loaded.place(new.barcode, parcel, route.caps())
   })
 
   directions_to(row.required(trips.latest(edit tx, new.barcode)), placed is :in_new_cage)
@@ -115,7 +122,7 @@ fn move(_: Sorter, edit tx: Tx, wanted: Move) -> Directions {
 
 data Removal is Json { barcode: Barcode }
 
-// Forgets the parcel, so that it can be scanned afresh, as when its weight was wrong.
+// Forgets this trip, so that the parcel can be scanned afresh, as when its weight was wrong.
 fn take_out(_: Sorter, edit tx: Tx, wanted: Removal) {
   from = lock_in_cage(edit tx, wanted.barcode)
   _ = routes.lock(edit tx, from.route.value)

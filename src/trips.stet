@@ -17,6 +17,7 @@ pub type Status = caged | left | returned | held
 pub Status is Json, Row
 
 pub data Trip is Row {
+  id: Id<Parcels>,
   barcode: Id<Parcels>,
   number: Int,
   grams: Grams,
@@ -31,7 +32,7 @@ pub fn Trip.is_back(self) -> Bool { @status is :returned | :held }
 // If the parcel is back, this is the trip that it came back from.
 pub fn latest(edit tx: Tx, barcode: Str) -> Trip? {
   tx.one<Trip>("""
-    select latest.barcode, latest.trip as number, grams, latest.route, latest.cage,
+    select latest.id, latest.barcode, latest.trip as number, grams, latest.route, latest.cage,
       case
         when is_held then 'held'
         when returned_at is not null then 'returned'
