@@ -28,6 +28,7 @@ claim never uses Db.write except [
   depot.update,
   parcels.lock_parcel,
   returns.add_return,
+  returns.release,
   routes.put_route,
   routes.catch_up,
   scanners.add_scanner,

@@ -110,6 +110,10 @@ fn check_in(client: TestClient, barcode: Str, reason: Str = "not_home") -> Reply
   client.post("/returns", json.object().put("barcode", barcode).put("reason", reason).finish())
 }
 
+fn release(client: TestClient, barcode: Str) -> Reply {
+  client.post("/releases", json.object().put("barcode", barcode).finish())
+}
+
 fn look_up(client: TestClient, barcode: Str) -> Reply {
   client.get("/parcels?barcode={barcode.percent_encode()}")
 }
@@ -1027,6 +1031,75 @@ test "a scan or a check-in that's sent again under its key does nothing, on any 
   })
 }
 
+// Scans a parcel that's new or back, sends its truck, and checks it in. Returns its status.
+fn go_round(admin: TestClient, barcode: Str, reason: Str) -> Text {
+  expect scan(admin, barcode, 100).status() == 200
+  _ = send_truck(admin)
+  check_in(admin, barcode, reason).text_at("status")
+}
+
+test "a held parcel goes into no cage until a supervisor releases it" {
+  reason = each("refused", "bad_address", "damaged")
+  with_depot(admin => {
+    scanner = add_scanner(admin, "dock 1")
+    expect go_round(admin, "a", reason) == "held"
+    expect release(scanner, "a").status() == 401
+    expect state(check_in(scanner, "a", reason)) == "held after {reason} north 1 100"
+    expect state(check_in(scanner, "a", "missed_truck")) == "409 already_returned"
+    for client in [scanner, admin] { expect outcome(scan(client, "a", 100)) == "409 held" }
+    expect outcome(scan(scanner, "a", 1_001, "south")) == "409 held"
+    expect outcome(scan(scanner, "a", 100, "west")) == "404 unknown_route"
+    expect outcome(move(scanner, "a", "south")) == "404 unknown_parcel"
+    expect outcome(take_out(scanner, "a")) == "404 unknown_parcel"
+
+    released = "returned after {reason} north 1 100"
+    expect state(release(admin, "a")) == released
+      and state(check_in(admin, "a", reason)) == released
+    expect told(scan(scanner, "a", 100)) == "north 2, new"
+    _ = take_out(scanner, "a")
+    expect state(look_up(scanner, "a")) == released
+  })
+}
+
+test "a parcel's third not_home holds it, and so does each later one" {
+  with_depot(admin => {
+    expect go_round(admin, "other", "not_home") == "returned"
+    for (reason, status) in [
+      ("missed_truck", "returned"),
+      ("not_home", "returned"),
+      ("damaged", "held"),
+      ("not_home", "returned"),
+      ("missed_truck", "returned"),
+      ("not_home", "held"),
+      ("missed_truck", "returned"),
+      ("not_home", "held"),
+    ] {
+      expect go_round(admin, "a", reason) == status
+      _ = release(admin, "a")
+    }
+  })
+}
+
+test "a release of a parcel that isn't held does nothing, then or when it's sent again" {
+  with_depot(admin => {
+    expect outcome(release(admin, "a")) == "404 unknown_parcel"
+    _ = scan(admin, "a", 100)
+    expect state(release(with_key(admin, "early"), "a")) == "caged in north 1 100"
+    get_ahead_of_job()
+    expect state(release(admin, "a")) == "left in north 1 100"
+
+    _ = check_in(admin, "a", "refused")
+    expect release(with_key(admin, "early"), "a").status() == 200
+    expect look_up(admin, "a").text_at("status") == "held"
+
+    released = release(with_key(admin, "release"), "a")
+    expect release(admin, "a").body == released.body
+    expect go_round(admin, "a", "refused") == "held"
+    expect release(with_key(admin, "release"), "a").body == released.body
+    expect look_up(admin, "a").text_at("status") == "held"
+  })
+}
+
 test "an old parcel is checked in and goes out again, once its cage has left" {
   with_old_depot(admin => {
     expect state(check_in(admin, "a")) == "returned after not_home north 1 100"
@@ -1495,6 +1568,7 @@ fn set_up_shift(name: Str) -> Customer {
   for reason in reasons { _ = scan(scanner, "{name}-{reason}", 100, "{name}-3") }
   _ = send_truck(supervisor, "{name}-3")
   for reason in reasons { _ = check_in(scanner, "{name}-{reason}", reason) }
+  _ = release(supervisor, "{name}-damaged")
 
   Customer {
     people: [supervisor, scanner],

@@ -1,4 +1,5 @@
 // What a sorter does with a parcel. A barcode may have any punctuation, so it's never in a path.
+import error
 import json { Json }
 import server/db { Tx }
 import server/http { Response }
@@ -96,6 +97,10 @@ fn scan(_: Sorter, edit tx: Tx, new: Scan) -> Directions {
   }
 
   route = routes.lock(edit tx, new.route)
+  if latest?.status == :held {
+    fail error.conflict("That parcel is held until a supervisor releases it.", code: "held")
+  }
+
   parcel = Parcel { grams: new.grams, trip: (latest?.number else 0) + 1 }
   placed = depot.update(edit tx, cages_to_fill(edit tx, new.route), loaded => {
     loaded.place(new.barcode, parcel, route.caps())

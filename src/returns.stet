@@ -5,7 +5,7 @@ import server/db { Tx }
 import server/http
 import server/row
 import server/verbs { Verbs }
-import ./access { Sorter }
+import ./access { Sorter, Supervisor }
 import ./depot
 import ./parcels
 import ./routes
@@ -13,6 +13,7 @@ import ./trips { Barcode, Reason, Trip, View }
 
 pub fn add_routes(edit router: http.Router<Text>) {
   router.with(access.for_sorters, group => group.change("POST /returns", check_in))
+  router.change("POST /releases", release)
 }
 
 // Locks the parcel, and sees to its truck if that's due.
@@ -30,7 +31,7 @@ fn check_in(_: Sorter, edit tx: Tx, new: CheckIn) -> View {
   earlier = trips.returns_of(edit tx, new.barcode).map(past => past.reason)
   match trip.status {
     :caged => fail error.conflict("That parcel's cage hasn't left.", code: "not_left")
-    :left => add_return(edit tx, trip, new.reason)
+    :left => add_return(edit tx, trip, new.reason, calls_for_hold(new.reason, earlier))
     :returned | :held => if earlier.last() != new.reason {
       fail error.conflict("That parcel came back for another reason.", code: "already_returned")
     }
@@ -39,9 +40,31 @@ fn check_in(_: Sorter, edit tx: Tx, new: CheckIn) -> View {
   trips.view_of(edit tx, new.barcode)
 }
 
-fn add_return(edit tx: Tx, trip: Trip, reason: Reason) {
+fn calls_for_hold(reason: Reason, earlier: [Reason]) -> Bool {
+  match reason {
+    :refused | :bad_address | :damaged => true
+    :not_home => earlier.count(past => past is :not_home) >= 2
+    :missed_truck => false
+  }
+}
+
+fn add_return(edit tx: Tx, trip: Trip, reason: Reason, is_held: Bool) {
   tx.execute("""
     insert into {access.returns()} (barcode, trip, reason, returned_at, is_held)
-    values ({trip.barcode}, {trip.number}, {reason}, {Clock.now()}, false)
+    values ({trip.barcode}, {trip.number}, {reason}, {Clock.now()}, {is_held})
     """)
+}
+
+data Release is Json { barcode: Barcode }
+
+fn release(_: Supervisor, edit tx: Tx, wanted: Release) -> View {
+  trip = lock_known(edit tx, wanted.barcode)
+  if trip.status is :held {
+    tx.must_change("""
+      update {access.returns()} set is_held = false
+      where barcode = {trip.barcode} and trip = {trip.number}
+      """)
+  }
+
+  trips.view_of(edit tx, wanted.barcode)
 }
