@@ -1100,6 +1100,60 @@ test "a release of a parcel that isn't held does nothing, then or when it's sent
   })
 }
 
+// Reads the list of returns two at a time, and checks that each entry is that parcel's view.
+fn listed_back(client: TestClient, status: Str = "") -> List<Text> {
+  var barcodes = List<Text>(), after = ""
+  loop {
+    page = client.get("/returns?limit=2&status={status}&after={after}")
+    for i in 0..page.int_at("items.size") {
+      barcode = page.text_at("items.{i}.barcode")
+      expect page.json_at("items.{i}") == look_up(client, barcode).body
+      barcodes.push(barcode)
+    }
+
+    after = json.parse(page.body).at("next").opt_text() else return barcodes
+  }
+}
+
+test "the parcels that are back are listed by their latest return" {
+  with_depot(admin => {
+    for barcode in ["a", "b", "c", "d"] { _ = scan(admin, barcode, 100) }
+    _ = send_truck(admin)
+    for (barcode, reason) in [("b", "not_home"), ("c", "refused"), ("a", "not_home")] {
+      _ = check_in(admin, barcode, reason)
+    }
+
+    expect listed_back(admin) == ["b", "c", "a"]
+    expect listed_back(admin, "held") == ["c"] and listed_back(admin, "returned") == ["b", "a"]
+    expect admin.get("/returns?status=left").status() == 400
+
+    _ = scan(admin, "b", 100)
+    _ = move(admin, "b", "south")
+    expect listed_back(admin) == ["c", "a"]
+    _ = take_out(admin, "b")
+    _ = release(admin, "c")
+    expect listed_back(admin, "returned") == ["b", "c", "a"]
+    _ = go_round(admin, "b", "not_home")
+    expect listed_back(admin) == ["c", "a", "b"]
+  })
+}
+
+test "parcels that came back at the same time are listed by barcode" {
+  with_depot(admin => {
+    for barcode in ["c", "a", "B", "b", "-"] { _ = scan(admin, barcode, 100) }
+    pass_departure()
+    with db.Pool = db.new_pool(), db.Db = test_db.of_scene() {
+      db.transaction(
+        tx => tx.execute(
+          "insert into parcel_return select barcode, trip, 'not_home', now(), false from parcel"
+        )
+      )
+    }
+
+    expect listed_back(admin) == ["-", "B", "a", "b", "c"]
+  })
+}
+
 test "an old parcel is checked in and goes out again, once its cage has left" {
   with_old_depot(admin => {
     expect state(check_in(admin, "a")) == "returned after not_home north 1 100"
@@ -1576,6 +1630,7 @@ fn set_up_shift(name: Str) -> Customer {
     staff_only: ["/supervisors/*"],
     refused: [
       (scanner, "/* except /scans /moves /removals /parcels /returns /login /healthz"),
+      (scanner, "GET /returns"),
       (anonymous(), "/* except /login /healthz"),
     ],
   }

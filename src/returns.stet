@@ -1,18 +1,20 @@
 // Parcels that come back undelivered. The cages that they left in stay as they were.
 import error
 import json { Json }
-import server/db { Tx }
+import sql { Row }
+import server/db { Page, Tx }
 import server/http
 import server/row
 import server/verbs { Verbs }
 import ./access { Sorter, Supervisor }
 import ./depot
 import ./parcels
-import ./routes
+import ./routes { Paging }
 import ./trips { Barcode, Reason, Trip, View }
 
 pub fn add_routes(edit router: http.Router<Text>) {
   router.with(access.for_sorters, group => group.change("POST /returns", check_in))
+  router.query("GET /returns", list_returns)
   router.change("POST /releases", release)
 }
 
@@ -67,4 +69,18 @@ fn release(_: Supervisor, edit tx: Tx, wanted: Release) -> View {
   }
 
   trips.view_of(edit tx, wanted.barcode)
+}
+
+type BackStatus = returned | held
+data Filter is http.Query { status: BackStatus? = none }
+data Back is Row { barcode: Text, returned_at: Moment, is_held: Bool }
+
+fn list_returns(_: Supervisor, edit tx: Tx, filter: Filter, paging: Paging) -> Page<View> {
+  var rows: sql.Rows<Back> = """
+    select barcode collate "C" as barcode, returned_at, is_held from {access.returns()} where is_back
+    """
+
+  if filter.status is some(status) { rows = rows.where("is_held = {status is :held}") }
+  page = tx.page<Back>(rows, "returned_at, barcode", paging.page())
+  Page { items: page.items.map(back => trips.view_of(edit tx, back.barcode)), next: page.next }
 }
