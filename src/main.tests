@@ -1154,6 +1154,104 @@ test "parcels that came back at the same time are listed by barcode" {
   })
 }
 
+test "the cases of the ticket on returns, each going on from the one before" {
+  with_server(() => {
+    admin = log_in("admin")
+    scanner = add_scanner(admin, "dock 1")
+    for code in ["east", "west"] { _ = put_route(admin, code, max_grams: 10_000) }
+
+    // Before the truck.
+    for (barcode, grams) in [("RA", 4_000), ("RB", 3_000)] {
+      _ = scan(scanner, barcode, grams, "east")
+    }
+
+    sealed = seal(admin, 1, "east")
+    expect told(scan(scanner, "RC", 2_000, "east")) == "east 2, new"
+    papers = record_of(admin, 1, "east")
+    expect left_ats(admin, "east") == ["null", "null"]
+    expect look_up(scanner, "RA").body
+      == `{"barcode":"RA","grams":4000,"route":"east","cage":1,"status":"caged","returns":[]}`
+    for barcode in ["RA", "RC"] { expect state(check_in(scanner, barcode)) == "409 not_left" }
+    expect state(check_in(scanner, "RZ")) == "404 unknown_parcel"
+    expect check_in(scanner, "RA", "lost").status() == 400
+
+    // RA comes back.
+    left_at = send_truck(admin, "east", 10_000)
+    expect left_ats(admin, "east") == [left_at, left_at]
+    expect manifest(admin, 1, "east").body == sealed.body
+    expect state(look_up(scanner, "RA")) == "left in east 1 4000"
+    expect told(scan(scanner, "RA", 4_000, "east")) == "409 sealed"
+    back = check_in(scanner, "RA")
+    expect state(back) == "returned after not_home east 1 4000"
+    expect check_in(scanner, "RA").body == back.body
+    expect state(check_in(scanner, "RA", "damaged")) == "409 already_returned"
+    expect outcome(move(scanner, "RA", "west")) == "404 unknown_parcel"
+    expect outcome(take_out(scanner, "RA")) == "404 unknown_parcel"
+
+    // It's caged again.
+    expect told(scan(scanner, "RA", 12_000, "east")) == "422 too_heavy"
+    expect look_up(scanner, "RA").body == back.body
+    expect told(scan(scanner, "RA", 4_200, "east")) == "east 3, new"
+    expect state(check_in(scanner, "RA")) == "409 not_left"
+    _ = take_out(scanner, "RA")
+    expect look_up(scanner, "RA").body == back.body
+    expect told(scan(scanner, "RA", 4_200, "west")) == "west 1, new"
+    expect told(move(scanner, "RA", "east")) == "east 3"
+    expect contents_in(admin.get("/routes/east/cages/1"))
+      == `east 1 has 2 of 7000: [{"barcode":"RA","grams":4000},{"barcode":"RB","grams":3000}]`
+    expect record_of(admin, 1, "east")[1..] == papers[1..]
+
+    // Its third not_home holds it.
+    _ = send_truck(admin, "east", 10_000)
+    expect check_in(scanner, "RA", "missed_truck").text_at("status") == "returned"
+    for (cage, status) in [(4, "returned"), (5, "held")] {
+      expect outcome(scan(scanner, "RA", 4_200, "east")) == "east {cage}"
+      _ = send_truck(admin, "east", 10_000)
+      expect check_in(scanner, "RA").text_at("status") == status
+    }
+
+    four =
+      "not_home east 1 4000, missed_truck east 3 4200, not_home east 4 4200, not_home east 5 4200"
+    expect state(look_up(scanner, "RA")) == "held after {four}"
+    expect left_ats(admin, "east")[0] == left_at
+
+    // It's released, and held again.
+    expect told(scan(scanner, "RA", 4_200, "east")) == "409 held"
+    expect left_ats(admin, "east").size == 5
+    expect release(scanner, "RA").status() == 401
+    expect state(release(admin, "RA")) == "returned after {four}"
+    expect state(check_in(scanner, "RA")) == "returned after {four}"
+    expect outcome(scan(scanner, "RA", 4_200, "east")) == "east 6"
+    _ = take_out(scanner, "RA")
+    expect state(look_up(scanner, "RA")) == "returned after {four}"
+    expect outcome(scan(scanner, "RA", 4_200, "east")) == "east 6"
+    _ = send_truck(admin, "east", 10_000)
+    expect state(check_in(scanner, "RA")) == "held after {four}, not_home east 6 4200"
+
+    // The list.
+    expect check_in(scanner, "RC", "refused").text_at("status") == "held"
+    _ = check_in(scanner, "RB")
+    expect listed_back(admin) == ["RA", "RC", "RB"]
+    expect listed_back(admin, "held") == ["RA", "RC"] and listed_back(admin, "returned") == ["RB"]
+    expect outcome(scan(scanner, "RB", 3_000, "east")) == "east 7"
+    expect listed_back(admin) == ["RA", "RC"]
+    expect scanner.get("/returns").status() == 401
+
+    // Ten scanners at once.
+    scanners = List.filled_by(10, i => add_scanner(admin, "gate {i}"))
+    _ = send_truck(admin, "east", 10_000)
+    expect tasks.map_index(10, i => state(check_in(scanners[i], "RB")))
+      == List.filled(10, Text("returned after not_home east 1 3000, not_home east 7 3000"))
+    codes = ["east", "west"]
+    scans = tasks.map_index(10, i => outcome(scan(scanners[i], "RB", 3_000, codes[i % 2])))
+    caged = look_up(scanner, "RB")
+    for i, scanned in scans {
+      expect scanned
+        == if codes[i % 2] == caged.text_at("route") { outcome(caged) } else { "409 already_caged" }
+    }
+  })
+}
+
 test "an old parcel is checked in and goes out again, once its cage has left" {
   with_old_depot(admin => {
     expect state(check_in(admin, "a")) == "returned after not_home north 1 100"
@@ -1509,6 +1607,28 @@ test "whatever fails, a scan and a move that are sent again leave each parcel in
 
     expect stored_lines()
       == ["{outcome(again[0])} has b of 600", "{outcome(again[1])} has a of 600"].sorted()
+  })
+}
+
+fn send_a_out_again(client: TestClient) -> List<Reply> {
+  [
+    check_in(with_key(client, "return"), "a", "refused"),
+    release(client, "a"),
+    scan(with_key(client, "scan"), "a", 200),
+  ]
+}
+
+test "whatever fails, a check-in, a release and a scan that are sent again are each done once" {
+  set_time_limit(5m)
+  with_depot(admin => {
+    _ = scan(admin, "a", 100)
+    pass_departure()
+    _ = simulate(() => send_a_out_again(admin))
+    expect send_a_out_again(admin).all(reply => reply.status() == 200)
+    expect state(look_up(admin, "a")) == "caged in north 2 200 after refused north 1 100"
+    expect listed_back(admin).is_empty()
+    expect stored_lines()
+      == ["north 1 has a of 100", "north 1 lists 1 of 100", "north 2 has a of 200"]
   })
 }
 
