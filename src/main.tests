@@ -1773,11 +1773,14 @@ type Code = north | south
 type Label = a | b | c | d | e | f | g | h
 type Hundreds = Int where 1 <= it <= 11
 type Few = Int where 1 <= it <= 3
+type Why = not_home | missed_truck | refused | bad_address | damaged
 
 type Step =
   | scan(Label, Hundreds, Code)
   | move(Label, Code)
   | take_out(Label)
+  | check_in(Label, Why)
+  | release(Label)
   | seal(Code, Few)
   // Its truck leaves that many hours after 9:30.
   | set_route(Code, Hundreds, Few, leaves_after: Few)
@@ -1799,9 +1802,14 @@ data ModelCage {
   parcels: List<(Label, Int)> = [],
 }
 
+// `cage` is the index of the one that it left in.
+data ModelReturn { label: Label, why: Why, cage: Int, grams: Int }
+
 data Model {
   routes: Map<Code, ModelRoute> = Map(),
   cages: List<ModelCage> = [],
+  returns: List<ModelReturn> = [],
+  held: Set<Label> = Set(),
   hour: Int = 9,  // Counted from the start of 2027-03-01.
 }
 
@@ -1842,12 +1850,55 @@ fn time_text(rfc_3339: Str) -> Text { rfc_3339.first_bytes(15) }
 // Returns the index of the parcel's cage, and the parcel's weight.
 fn Model.find(self, label: Label) -> (Int, Int)? {
   for index, cage in @cages {
+    if @returns.any(back => back.label == label and back.cage == index) { continue }
     for (held, grams) in cage.parcels {
       if held == label { return (index, grams) }
     }
   }
 
   none
+}
+
+// Returns what `state` should say of the parcel's view.
+fn Model.state(self, label: Label) -> Text {
+  past = @returns
+    .filter(back => back.label == label)
+    .map(back => "{back.why} {@cages[back.cage].name()} {back.grams}")
+  history = if past.is_empty() { "" } else { " after {past.join(", ")}" }
+  if @find(label) is some((index, grams)) {
+    cage = @cages[index]
+    return "{if cage.left_at is none { "caged" } else { "left" }} in {cage.name()} {grams}{history}"
+  }
+
+  if past.is_empty() { return "404 unknown_parcel" }
+  "{if @held.has(label) { "held" } else { "returned" }}{history}"
+}
+
+fn Model.check_in(edit self, label: Label, why: Why) -> Text {
+  (cage, grams) = @find(label) else {
+    latest = @returns.last_where(back => back.label == label) else return "404 unknown_parcel"
+    return if latest.why == why { @state(label) } else { "409 already_returned" }
+  }
+
+  if @cages[cage].left_at is none { return "409 not_left" }
+  @returns.push(ModelReturn { label, why, cage, grams })
+  times = @returns.count(back => back.label == label and back.why == why)
+  if why is :refused | :bad_address | :damaged or (why is :not_home and times >= 3) {
+    @held.add(label)
+  }
+
+  @state(label)
+}
+
+// The parcels that are back, in the order of their latest returns.
+fn Model.back(self) -> List<Label> {
+  var labels = List<Label>()
+  for back in @returns {
+    labels.retain(label => label != back.label)
+    if @find(back.label) is none { labels.push(back.label) }
+  }
+
+  labels
 }
 
 fn Model.add(edit self, label: Label, grams: Int, route: Code) -> Text? {
@@ -1888,6 +1939,7 @@ fn Model.pass_hours(edit self, hours: Int) -> Text {
 fn Model.apply(edit self, step: Step) -> Text {
   match step {
     :scan(label, hundreds, route) => {
+      if @held.has(label) { return "409 held" }
       (index, grams) =
         @find(label) else return @add(label, hundreds * 100, route) else "422 too_heavy"
       cage = @cages[index]
@@ -1914,6 +1966,11 @@ fn Model.apply(edit self, step: Step) -> Text {
       if @cages[index].is_sealed() { return "409 sealed" }
       @cages[index].parcels.retain(parcel => parcel.0 != label)
       "done"
+    }
+    :check_in(label, why) => @check_in(label, why)
+    :release(label) => {
+      _ = @held.swap_remove(label)
+      @state(label)
     }
     :seal(route, number) => {
       index = @cages.find_where(cage => cage.route == route and cage.number == number)
@@ -1963,11 +2020,9 @@ fn stored_lines() -> List<Text> {
 
 // Returns what `shown_lines` should.
 fn Model.shown_lines(self) -> List<Text> {
-  var lines = Label.all.map(label => {
-    (index, grams) = @find(label) else return "404 unknown_parcel"
-    "{@cages[index].name()} has {label} of {grams}"
-  })
-
+  var lines = Label.all.map(label => @state(label))
+  lines.append(@back().map(label => "{label} is back"))
+  lines.append(@back().filter(label => @held.has(label)).map(label => "{label} is held"))
   for route in Code.all {
     for cage in @cages.filter(cage => cage.route == route).reversed() {
       lines.push(
@@ -1985,10 +2040,12 @@ fn Model.shown_lines(self) -> List<Text> {
 fn shown_lines(client: TestClient) -> List<Text> {
   var lines = Label.all.map(label => {
     found = look_up(client, label.name)
-    if found.status() != 200 { return outcome(found) }
-    "{outcome(found)} has {found.text_at("barcode")} of {found.int_at("grams")}"
+    expect found.status() != 200 or found.text_at("barcode") == label.name
+    state(found)
   })
 
+  lines.append(listed_back(client).map(barcode => "{barcode} is back"))
+  lines.append(listed_back(client, "held").map(barcode => "{barcode} is held"))
   for route in Code.all {
     listed = client.get("/routes/{route}/cages")
     for i in 0..listed.int_at("items.size") {
@@ -2028,6 +2085,8 @@ fn send(client: TestClient, step: Step) -> Text {
       reply = take_out(client, label.name)
       if reply.status() == 204 { "done" } else { outcome(reply) }
     }
+    :check_in(label, why) => state(check_in(client, label.name, why.name))
+    :release(label) => state(release(client, label.name))
     :seal(route, number) => manifest_in(seal(client, number, route.name))
     :set_route(route, hundreds, count, leaves_after) => {
       expect put_route(client, route.name, hundreds * 100, count, "{9 + leaves_after}:30").status()
@@ -2056,8 +2115,7 @@ const opening: [Step] = [
   :scan(:c, 2, :south),
 ]
 
-test "the server agrees with a plain list of cages" (steps: Steps) {
-  set_time_limit(5m)
+fn compare_with_model(steps: [Step]) {
   with_depot(admin => {
     var model = Model {}, is_job_behind = false
     for step in opening + steps {
@@ -2076,10 +2134,16 @@ test "the server agrees with a plain list of cages" (steps: Steps) {
   })
 }
 
+test "the server agrees with a plain list of cages" (steps: Steps) {
+  set_time_limit(5m)
+  compare_with_model(steps)
+}
+
 // Only two labels, so that callers often want the same parcel or the same cage.
 type Racing = Step
   where match it {
     :scan(label, _, _) | :move(label, _) | :take_out(label) => label is :a | :d
+    :check_in(label, _) | :release(label) => label is :a | :d
     :seal(_, _) | :set_route(_, _, _, _) => true
     :pass_hours(_) | :pass_day => false
   }
@@ -2096,11 +2160,38 @@ fn Model.explains(edit self, call: concurrency_check.Call<Step?, Text>) -> Bool 
   call.result == @apply(step)
 }
 
-test "calls that overlap do what they would have in some order" (callers: [[Racing; 3]; 3]) {
+// Steps that are drawn freely seldom take a parcel round twice. Each of these days has a scan, a
+// truck and a check-in of the parcel "a", with drawn steps between them.
+data Round {
+  route: Code,
+  before_truck: Racing?,
+  after_truck: Racing?,
+  why: Why?,  // Most often it's not_home.
+  is_released: Bool,
+}
+
+fn Round.steps(self) -> List<Step> {
+  steps: [Step?] = [
+    :scan(:a, 3, @route),
+    @before_truck,
+    :pass_day,
+    @after_truck,
+    :check_in(:a, @why else :not_home),
+    if @is_released { :release(:a) } else { none },
+  ]
+
+  steps.filter_map(step => step)
+}
+
+test "the server agrees with the model over a parcel's many trips" (rounds: [Round; 6]) {
   set_time_limit(5m)
+  compare_with_model(rounds.flat_map(round => round.steps()))
+}
+
+fn race_with_model(before: [Step], callers: [[Racing; 3]; 3]) {
   with_depot(admin => {
     var model = Model {}
-    for step in opening { expect send(admin, step) == model.apply(step) }
+    for step in opening + before { expect send(admin, step) == model.apply(step) }
 
     // Each begins with a parcel of its own, and they can't all fit in the current cage.
     first: [Step] = [:scan(:f, 4, :north), :scan(:g, 4, :north), :scan(:h, 4, :north)]
@@ -2114,4 +2205,14 @@ test "calls that overlap do what they would have in some order" (callers: [[Raci
     expect calls.all(call => call.result is not none)
     expect concurrency_check.find_violation(model, calls, Model.explains) is none
   })
+}
+
+test "calls that overlap do what they would have in some order" (callers: [[Racing; 3]; 3]) {
+  set_time_limit(5m)
+  race_with_model([], callers)
+}
+
+test "so do calls about a parcel that has left and one that's held" (callers: [[Racing; 3]; 3]) {
+  set_time_limit(5m)
+  race_with_model([:scan(:d, 1, :north), :pass_day, :check_in(:d, :refused)], callers)
 }
