@@ -84,6 +84,13 @@ fn directions_to(trip: Trip, is_new_cage: Bool) -> Directions {
 data Scan is Json { barcode: Barcode, grams: Grams, route: RouteCode }
 
 fn scan(_: Sorter, edit tx: Tx, new: Scan) -> Directions {
+  // A scan never cages a parcel that's held, or one that left and hasn't been checked in.
+  claim before cages.Cages.place(_, barcode, parcel, _) {
+    any lock_parcel(_, locked) returned found {
+      locked == barcode and may_begin(found, parcel.trip)
+    }
+  }
+
   latest = lock_parcel(edit tx, new.barcode)
   if latest is some(trip) and not trip.is_back() {
     // Nothing moves, but the parcel's own truck may have left.
@@ -107,6 +114,11 @@ fn scan(_: Sorter, edit tx: Tx, new: Scan) -> Directions {
   })
 
   directions_to(row.required(trips.latest(edit tx, new.barcode)), placed is :in_new_cage)
+}
+
+spec fn may_begin(latest: Trip?, number: Int) -> Bool {
+  trip = latest else return number == 1
+  trip.status is :returned and number == trip.number + 1
 }
 
 data Move is Json { barcode: Barcode, route: RouteCode }

@@ -29,6 +29,21 @@ fn lock_known(edit tx: Tx, barcode: Barcode) -> Trip {
 data CheckIn is Json { barcode: Barcode, reason: Reason }
 
 fn check_in(_: Sorter, edit tx: Tx, new: CheckIn) -> View {
+  // A return is recorded if the parcel's cage was found to have left, and only then.
+  claim before add_return(_, ended, reason, _) {
+    lock_known(_, new.barcode) returned ended and ended.status is :left and reason == new.reason
+  }
+
+  claim after lock_known(_, _) returned found {
+    fails or found.status is not :left or add_return returned _
+  }
+
+  claim before add_return(_, _, reason, is_held) {
+    any trips.returns_of(_, barcode) returned earlier {
+      barcode == new.barcode and is_held == must_hold(earlier.map(past => past.reason), reason)
+    }
+  }
+
   trip = lock_known(edit tx, new.barcode)
   earlier = trips.returns_of(edit tx, new.barcode).map(past => past.reason)
   match trip.status {
@@ -48,6 +63,11 @@ fn calls_for_hold(reason: Reason, earlier: [Reason]) -> Bool {
     :not_home => earlier.count(past => past is :not_home) >= 2
     :missed_truck => false
   }
+}
+
+spec fn must_hold(earlier: [Reason], reason: Reason) -> Bool {
+  is_third_or_later = earlier.count(past => past is :not_home) + 1 >= 3
+  reason is :refused | :bad_address | :damaged or (reason is :not_home and is_third_or_later)
 }
 
 fn add_return(edit tx: Tx, trip: Trip, reason: Reason, is_held: Bool) {
