@@ -61,12 +61,16 @@ def scan(barcode, grams, route):
     return call(scanner, "POST", "/scans", {"barcode": barcode, "grams": grams, "route": route})
 
 
+def when(text):
+    return datetime.fromisoformat(text.replace("Z", "+00:00"))
+
+
 def depart(code):
     """Brings the route's truck forward, and waits until it has left."""
     # On a busy machine the time may have passed before it's saved, and would then mean tomorrow.
     for seconds in [1, 5, 30]:
         route = put_route(code, 1, 1, leaves_in=timedelta(seconds=seconds))
-        leaves_at = datetime.fromisoformat(route["next_departure"].replace("Z", "+00:00"))
+        leaves_at = when(route["next_departure"])
         if leaves_at < datetime.now(timezone.utc) + timedelta(hours=1):
             break
     deadline = time.monotonic() + 120
@@ -135,6 +139,38 @@ def largest_cage():
     assert (int(total["parcels"]), int(total["grams"])) == (MAX_PARCELS, MAX_GRAMS)
 
 
+def largest_cage_comes_back():
+    paths = [f"/routes/largest/cages/1{end}" for end in ["", "/manifest", "/manifest.csv"]]
+    depart("largest")
+    went = [send(admin, "GET", path) for path in paths]
+    barcodes = [parcel["barcode"] for parcel in json.loads(went[0][1])["parcels"]]
+
+    # Each parcel is checked in twice at once, as by two scanners.
+    def check_in(n):
+        reason = "refused" if n // 2 % 2 else "not_home"
+        return call(scanner, "POST", "/returns", {"barcode": barcodes[n // 2], "reason": reason})
+
+    views = at_once(check_in, 2 * MAX_PARCELS)
+    assert views[::2] == views[1::2]
+    listed, after = [], ""
+    while after is not None:
+        page = call(admin, "GET", f"/returns?after={after}")
+        listed, after = listed + page["items"], page.get("next")
+    assert listed == sorted(views[::2], key=lambda v: (when(v["returns"][0]["returned_at"]), v["barcode"]))
+
+    put_route("again", MAX_GRAMS, 100)
+
+    def send_out(n):
+        if n % 2:
+            assert views[2 * n]["status"] == "held"
+            call(admin, "POST", "/releases", {"barcode": barcodes[n]})
+        scan(barcodes[n], 1, "again")
+
+    at_once(send_out, MAX_PARCELS)
+    assert call(admin, "GET", "/returns")["items"] == []
+    assert [send(admin, "GET", path) for path in paths] == went
+
+
 def many_cages_leave_together():
     put_route("singles", 1_000, 1)
     at_once(lambda n: scan(f"single-{n}", 1_000, "singles"), 2_000)
@@ -148,7 +184,8 @@ try:
         start(port)
     admin = call(None, "POST", "/login", {"name": "admin", "password": PASSWORD})["token"]
     scanner = call(admin, "POST", "/scanners", {"name": "dock 1", "password": PASSWORD})["key"]
-    for part in [scans_moves_and_seals_race, largest_cage, many_cages_leave_together]:
+    parts = [scans_moves_and_seals_race, largest_cage, largest_cage_comes_back, many_cages_leave_together]
+    for part in parts:
         began = time.monotonic()
         part()
         print(f"{part.__name__}: {time.monotonic() - began:.1f} s")
