@@ -198,13 +198,24 @@ pub Migrations is db.Schema {
           for each row execute function follow_returns()
         """,
     ),
-    db_rules.on_insert(
+    // As a `db_rules` rule, this would slow every scan. It needs no lock, since a cage that has
+    // left never changes.
+    db.step(
       "return_follows_leaving",
-      "parcel_return",
       """
-        exists (
-          select 1 from parcel join cage on cage.route = parcel.route and cage.number = parcel.cage
-          where parcel.barcode = new.barcode and parcel.trip = new.trip and cage.left_at is not null)
+        create function return_follows_leaving() returns trigger
+        language plpgsql set search_path from current as $$
+        begin
+          if not exists (
+            select from parcel join cage on cage.route = parcel.route and cage.number = parcel.cage
+            where barcode = new.barcode and trip = new.trip and left_at is not null)
+          then
+            raise 'that parcel''s cage hasn''t left' using constraint = 'return_follows_leaving';
+          end if;
+          return null;
+        end $$;
+        create trigger return_follows_leaving after insert on parcel_return
+          for each row execute function return_follows_leaving()
         """,
     ),
     db_rules.on_update(

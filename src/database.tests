@@ -177,7 +177,7 @@ const not_back = "500 raised by a trigger"
 
 test "no write checks in a parcel whose cage hasn't left" {
   with_tables(database => {
-    not_left = "500 it broke the rule return_follows_leaving"
+    not_left = "500 raised by a trigger"
     expect check_in(database, "gone", 1) == not_left
     expect try_write(database, "{send_off}") == "saved"
     for (barcode, trip) in [("here", 1), ("gone", 2), ("other", 1)] {
