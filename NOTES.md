@@ -17,7 +17,7 @@
 11. No parcel is ever put into a cage once its route has opened a later one.
 12. Once a removal without `keep_scanners=true` has been answered, no key that this person made works, even one that they were making at that moment.
 13. A held parcel goes into no cage until a supervisor releases it.
-14. A cage leaves once, with its route's first departure after it was opened, and its `left_at` is that departure's time from then on.
+14. A cage leaves once, sealed, with a departure of its route, and its `left_at` is that departure's time from then on.
 15. While its key lasts, a repeat never returns, releases or cages a parcel a second time.
 
 ## Other rules

@@ -1,6 +1,6 @@
 # Parcel Cage Closer
 
-An HTTP service for a parcel depot, which keeps its data in Postgres. Handheld scanners send each parcel's barcode, weight and route. The service puts it in that route's current cage, or opens a new one if it would go over the weight or count cap. A supervisor or the route's daily departure seals a cage, which makes its manifest. NOTES.md has the rules.
+An HTTP service for a parcel depot, which keeps its data in Postgres. Handheld scanners send each parcel's barcode, weight and route. The service puts it in that route's current cage, or opens a new one if it would go over the weight or count cap. A supervisor or the route's daily departure seals a cage, which makes its manifest. A parcel that comes back undelivered is checked in, and can go out again under the same label. NOTES.md has the rules.
 
 ## Running it
 
@@ -11,6 +11,8 @@ Build it with `stet build`, and give it an empty database on Postgres 14 or late
     tmp/main
 
 The admin is added the first time that name is seen. To replace one who has left or lost their password, start with a name that nobody has had. That admin can remove the earlier ones, who keep their access until then. Removing one also stops the handhelds that they added (see below). HOST and PORT default to 127.0.0.1 and 8080, and HOSTS lists the names that a deployed server answers to. To try it without a database of your own, leave DATABASE_URL unset and run `kit/bin/with-database tmp/main`.
+
+**To upgrade from a build without returns, stop its copies first.** One that went on serving would send trucks off without noting that their cages had left. The first start rewrites the table of parcels, which took 4 s for a million, and the old build won't start afterward.
 
 In another shell, log in, set up a route and a scanner, scan a parcel, and seal its cage:
 
@@ -30,8 +32,8 @@ In another shell, log in, set up a route and a scanner, scan a parcel, and seal 
 
 ## What it takes for granted
 
-- **Nobody edits the tables by hand.** The database doesn't check such an edit against a cage's caps or totals. A cage that one overfills can't be sealed, and once its truck is due, that route's scans, moves, seals and changes get 500 until the edit is undone.
-- **The servers' clocks are right.** One that jumps ahead seals cages early, and they can't be reopened. Once it's put right, the trucks that it jumped over seal nothing. To repair that, give each route another departure time, and then its own again.
+- **Nobody edits the tables by hand.** The database doesn't check such an edit against a cage's caps or totals. A cage that one overfills can't be sealed, and once its truck is due, that route's scans, moves, seals, check-ins and changes get 500 until the edit is undone.
+- **The servers' clocks are right.** One that jumps ahead seals cages and sends them off early, and they can't be reopened. Once it's put right, the trucks that it jumped over seal nothing. To repair that, give each route another departure time, and then its own again.
 - **Scanners strip group separators and spaces.** A barcode that has one gets 400.
 
 ## The API
@@ -43,9 +45,12 @@ Bodies are JSON, and a session's token or a scanner's key is sent as a bearer to
 | Scanner | `POST /scans` `{barcode, grams, route}` | Says which cage the parcel goes in. Each route numbers its cages from 1 |
 | Scanner | `POST /moves` `{barcode, route}` | Moves a missorted parcel to that route, whose cage is picked as for a scan |
 | Scanner | `POST /removals` `{barcode}` | Takes a parcel out of its open cage, so that it can be scanned afresh |
-| Scanner | `GET /parcels?barcode=…` | Says where a parcel is |
+| Scanner | `GET /parcels?barcode=…` | Shows a parcel's view, which says where it is and lists its returns |
+| Scanner | `POST /returns` `{barcode, reason}` | Checks in a parcel whose cage has left, and replies with its view. The reason is `not_home`, `missed_truck`, `refused`, `bad_address` or `damaged` |
+| Supervisor | `POST /releases` `{barcode}` | Lifts a parcel's hold, if it has one, and replies with its view |
+| Supervisor | `GET /returns` | Lists the views of the parcels that are back, earliest first by their latest return, and then by barcode. It takes `?status=returned` or `held` |
 | Supervisor | `PUT /routes/:code` `{max_grams, max_parcels, departure_time, time_zone}` | Adds or changes a route. `GET /routes` lists them |
-| Supervisor | `GET /routes/:code/cages` | Lists cages with their totals, newest first. It takes `?status=open` or `sealed` |
+| Supervisor | `GET /routes/:code/cages` | Lists cages with their totals and `left_at`, newest first. It takes `?status=open` or `sealed` |
 | Supervisor | `GET /routes/:code/cages/:number` | Shows a cage and its parcels |
 | Supervisor | `POST /routes/:code/cages/:number/seal` | Seals a cage, and replies with its manifest |
 | Supervisor | `GET /routes/:code/cages/:number/manifest` | Shows a sealed cage's manifest. `manifest.csv` downloads it for a spreadsheet |
@@ -55,9 +60,12 @@ Bodies are JSON, and a session's token or a scanner's key is sent as a bearer to
 | Anyone | `POST /login` `{name, password}`, `GET /healthz` | Replies with a `token`, or says whether the server is up |
 
 - **A route's current cage** is its highest-numbered one, if that's open. If it's sealed, the next scan or move to the route opens a new one. Older open cages take no more parcels, but stay open until they're sealed, and their parcels can still be moved out, taken out or scanned again.
+- **A cage leaves** with its route's next departure, whoever sealed it. Its `left_at` is null until then. From then on it's a record of what went, and still shows the parcels that have come back. Just after a departure, a look at a cage, a route's cages or a parcel waits until that has been saved, usually for under half a second. After 5 s it shows things as they're stored.
+- **A parcel's view** has a `status`, which is `caged` (its cage hasn't left), `left`, `returned` or `held`. In the last two it's back, and its `grams`, `route` and `cage` are null. `returns` is oldest first, and each has a `reason`, a `returned_at`, and the `route`, `cage` and `grams` that it left with.
+- **A parcel that's back** is scanned like a new one, unless it's held (NOTES.md says when). If it's then taken out, it's back again, and not held. A move or a removal doesn't find it while it's back. Checking it in again changes nothing, and gets its view if the reason is the same as last time, or else `already_returned`.
 - **Removing a supervisor or an earlier admin stops every handheld that they added,** until it's given a new key. `GET /scanners` shows whose each is, in `added_by`. For someone who leaves on good terms, add `?keep_scanners=true`, and their scanners work until each is deleted. The default is `false`, and any other value gets 400.
-- **A refusal** has an `error`, and the depot's own also have a `code`. Those are 404 `unknown_route`, `unknown_cage` and `unknown_parcel`, 409 `already_caged`, `sealed` and `not_sealed`, and 422 `too_heavy`.
-- **Sending again is safe.** The same scan or move gets the same cage, or `sealed` once that's sealed, and a second seal gets the same manifest. A scan of a parcel in an open cage with another route or weight gets `already_caged`. So that a late retry can't undo somebody's move or removal, send an `idempotency-key` header. For a day, a repeat under that key gets the first reply, even if the cage has since been sealed or the parcel moved. If the parcel has been taken out, it gets 409 `already_done`. A scanner that relies on `is_new_cage` must send a key, since a repeat without one gets `false` even if the first opened the cage.
+- **A refusal** has an `error`, and the depot's own also have a `code`. Those are 404 `unknown_route`, `unknown_cage` and `unknown_parcel`, 409 `already_caged`, `sealed`, `not_sealed`, `not_left`, `already_returned` and `held`, and 422 `too_heavy`.
+- **Sending again is safe.** The same scan or move gets the same cage, or `sealed` once that's sealed, and a second seal gets the same manifest. A scan of a parcel in an open cage with another route or weight gets `already_caged`. So that a late retry can't undo somebody's move, removal or check-in, or act on the parcel's next trip, send an `idempotency-key` header, which check-ins and releases take too. For a day, a repeat under that key gets the first reply, even if the cage has since been sealed or the parcel moved or checked in. If the parcel has been taken out, a scan or a move gets 409 `already_done`. A scanner that relies on `is_new_cage` must send a key, since a repeat without one gets `false` even if the first opened the cage.
 - **In the CSV,** a barcode's cell is exactly the barcode if it has only letters and digits, five or more digits in a row, and a letter other than `E` or `e`. Other barcodes, and route codes, may have a `'` before them, so that a spreadsheet won't change or run them. Most that have a digit do. The JSON never adds one, so a program should read that.
 - **A list** has up to 100 `items`. Pass its `next` as `?after=` for more.
 - **Sizes.** A barcode is 1 to 200 ASCII letters, digits and punctuation marks, and a route's code is 1 to 32 letters, digits, hyphens and underscores. A weight is 1 to 1,000,000,000 grams, and a count cap is 1 to 2,000.
@@ -68,13 +76,13 @@ Bodies are JSON, and a session's token or a scanner's key is sent as a bearer to
 - No cage goes over its weight cap or its count cap, or has its caps changed.
 - A sealed cage's parcels and manifest never change.
 - A sealed cage has a manifest, whose totals are the sum of its parcels' weights and their count.
-- No parcel ends up in two of the cages that the change loaded.
+- No parcel ends up in two of the cages that the change loaded, not counting those that have left.
 - A parcel only goes into the cage that was found to be its route's newest, or into a new one with the next number. That this number is unused is checked on every call.
 
 **Proved in src/cages.stet,** of the cages that it's given:
 - Placing or moving a parcel puts it in one cage, at its own weight, and loses or moves no other parcel.
 - Either opens a new cage only if the current one can't take the parcel.
-- A new parcel, or one from another open cage, is refused only if neither the current cage nor an empty one could take it.
+- A parcel that's in no cage but those that have left, or one from another open cage, is refused only if neither the current cage nor an empty one could take it.
 - Any parcel can be taken out of an open cage, and any cage can be sealed.
 
 **Proved of every route and job,** in src/main.stet, src/routes.stet and src/accounts.stet:
@@ -84,12 +92,16 @@ Bodies are JSON, and a session's token or a scanner's key is sent as a bearer to
 - Every route but `POST /login` and `GET /healthz` asks for a sign-in.
 - A removal without `keep_scanners=true` succeeds only if it has asked for that person's account to be deleted, and then their scanners.
 
+**Proved of a scan and a check-in,** in src/parcels.stet and src/returns.stet, given the status and the returns that they found for the parcel:
+- A scan puts a parcel in a cage only if it's new, or is back and isn't held, and then as the trip after its latest.
+- A check-in that succeeds records a return if the parcel's cage has left, and not otherwise. The return has the reason that was sent, and holds the parcel just when NOTES.md says.
+
 These proofs see which functions are called, and not what a statement does or what a reply says. They trust Postgres and the server library.
 
 **Checked as each change is saved:**
 - `update` checks the caps and the totals. That check is proved to accept just the cages that keep those two rules.
-- The database refuses a write that puts a parcel in two cages, changes a sealed cage's parcels, reopens a cage, changes its caps, changes a manifest, or deletes a cage or a manifest. That holds whoever sends it. It doesn't check the caps or the totals of a write from outside this program.
+- The database refuses a write that puts a parcel in two cages that haven't left, changes a sealed cage's parcels, reopens a cage, changes its caps or the time when it left, changes a manifest, or deletes a cage or a manifest. It also refuses one that checks in a parcel whose cage hasn't left, cages one again that's held or hasn't been checked in, deletes a return, or changes its reason or its time. That holds whoever sends it. It doesn't check the caps or the totals of a write from outside this program.
 
-The compiler refuses a write from any function of ours that isn't listed in src/main.stet. src/access.stet only lets a statement read cages, parcels and manifests, which leaves `update` to write them.
+The compiler refuses a write from any function of ours that isn't listed in src/main.stet. src/access.stet only lets a statement read cages, parcels and manifests, which leaves `update` to write them. The one exception is for a departure, which sets its cages' `left_at`.
 
-**Only tested:** finding a route's newest cage and a parcel's cage; that the locks make requests take turns; loading and saving; that a valid request is accepted; that replies, `is_new_cage` and the CSV show what was saved; working out when each truck leaves, that the job sends it off then, and that this seals its cages; what a scanner, a supervisor and the admin may each call, and that any of them can be shut out; that a removal ends just that person's keys, even one that's being made, and is never half done; and that no key or password is stored, logged or shown to anyone else. The tests compare the server's replies with a plain model, one call at a time and in races. They also hold locks over a departure, write to the tables directly, and inject crashes and lost replies. test/shift.py races two real copies, and fills the largest cage.
+**Only tested:** finding a route's newest cage, and a parcel's cage, status and returns; releases; the list of returns; that a repeat under a key does nothing; that the locks make requests take turns; loading and saving; that a valid request is accepted; that replies, `is_new_cage` and the CSV show what was saved; working out when each truck leaves, that the job sends it off then, and that this seals its cages and sets their `left_at`; the upgrade of cages that were already stored; what a scanner, a supervisor and the admin may each call, and that any of them can be shut out; that a removal ends just that person's keys, even one that's being made, and is never half done; and that no key or password is stored, logged or shown to anyone else. The tests compare the server's replies with a plain model, one call at a time and in races. They also hold locks over a departure, write to the tables directly, and inject crashes and lost replies. test/shift.py races two real copies, fills the largest cage, and sends its parcels back and out again. That scans and departures keep their speed was measured by hand, with 1,500,000 past trips.
