@@ -1006,6 +1006,19 @@ test "a parcel that's back goes out like a new one, and its old cage still shows
   })
 }
 
+test "a parcel can be moved to the route whose newest cage it left in" {
+  with_depot(admin => {
+    _ = scan(admin, "a", 400)
+    _ = send_truck(admin)
+    went = record_of(admin, 1)
+    _ = check_in(admin, "a")
+    _ = scan(admin, "a", 500, "south")
+    expect told(move(admin, "a", "north")) == "north 2, new"
+    expect state(look_up(admin, "a")) == "caged in north 2 500 after not_home north 1 400"
+    expect record_of(admin, 1) == went
+  })
+}
+
 fn with_key(client: TestClient, key: Str) -> TestClient {
   client.with_header("idempotency-key", key)
 }
