@@ -1,17 +1,17 @@
 # Notes
 
 ## Open questions about the spec
-1. The ticket says that a repeat under a key "never" returns, releases or cages a parcel a second time, but keys have always lasted a day. They still do, on the new calls too. So a request that's sent again more than a day later counts as a new one, and acts if the parcel has come round to where it can. Do scanners ever retry that late?
+1. The ticket on weights has a correction take effect "whether it's higher or lower", with the parcel keeping its place. That can't always be done under rules 2, 3, 4 and 8, so those win. A new weight gets 422 `too_heavy` if it would put the cage over its cap, and 409 `sealed` once the cage is sealed or its truck is due. A parcel that's too heavy for its cage still has to be taken out and scanned again, and a sealed manifest keeps a misread weight. Is that what the depot wants?
 
 ## Rules that must always hold
 1. A parcel is never in two cages that haven't left, and gets into another after leaving only by being checked in, once for each trip.
 2. No parcel is ever added to or removed from a sealed cage, and its manifest and CSV never change, whatever becomes of those parcels.
 3. A cage never holds more grams or more parcels than its caps.
 4. A manifest's totals are the sum of the weights and the count of the parcels in its cage.
-5. A parcel that was accepted is in the cage that the sorter was told, at the weight that was scanned, until somebody moves it, takes it out or checks it in.
+5. A parcel that was accepted is in the cage that the sorter was told, at the weight that was scanned or last corrected, until somebody moves it, takes it out or checks it in.
 6. A cage is opened only when the route has no current cage, or the parcel would put that one over a cap.
 7. Nobody gets in without signing in, and a scanner can't seal a cage, change a route, release a parcel or list the returns.
-8. Once a route's truck is due, no parcel goes into or out of the cages that were open then, however late they're sealed. A request that has to wait for others counts from when its turn comes.
+8. Once a route's truck is due, no parcel goes into or out of the cages that were open then, or changes its weight there, however late they're sealed. A request that has to wait for others counts from when its turn comes.
 9. A scanner's key is shown once. No key or password is stored or logged as it was typed, or shown to anyone else.
 10. Whoever runs the server can shut out anyone who was let in, even an admin.
 11. No parcel is ever put into a cage once its route has opened a later one.
@@ -19,6 +19,8 @@
 13. A held parcel goes into no cage until a supervisor releases it.
 14. A cage leaves once, sealed, with a departure of its route, and its `left_at` is that departure's time from then on.
 15. While its key lasts, a repeat never returns, releases or cages a parcel a second time.
+16. A correction changes only that parcel's weight, on its present trip. One that's refused changes nothing.
+17. While its key lasts, a repeated scan or correction never undoes a later correction.
 
 ## Other rules
 - A full cage doesn't seal itself. It stays open until a supervisor or its departure seals it.
@@ -27,7 +29,9 @@
 - A scan to a route that doesn't exist gets `unknown_route`, even if the parcel is held.
 - A return can't be corrected or deleted.
 - A route has one departure a day, at the same local time, and it seals all of the route's open cages.
-- A cage keeps the caps that it was opened with. A route's new caps are for the cages that it opens afterward.
+- A correction to the weight that a parcel already has changes nothing, so it gets 200 even if its cage is sealed or has left.
+- A correction that's refused under a key gets the same refusal when it's repeated, even if it would now be accepted. Otherwise it could undo a later one.
+- A cage keeps the caps that it was opened with, and a correction is judged by those. A route's new caps are for the cages that it opens afterward.
 - A route's new departure time applies to the cages that are already open. If that time has passed today, they wait for tomorrow.
 - A cage that's sealed by its departure shows that time on its manifest, even if the service was down then.
 - If the clocks show the departure time twice, the truck leaves at the first. If they skip it, it leaves as much later as they jumped.
