@@ -30,13 +30,20 @@ pub data Load { cage: Cage? = none, parcels: Map<Text, Parcel> = Map(), manifest
 
 // The cages that one change can touch.
 pub data Cages {
-  named: Load = Load {},    // The one that's being sealed, or that a parcel is leaving.
+  named: Load = Load {},    // The one that's being sealed, or whose parcel is leaving or reweighed.
   current: Load = Load {},  // The route's newest, if any. It's filled unless it's sealed.
   next: Load = Load {},     // The route's next number, for a cage that has to be opened.
 }
 
 pub type Placed = in_current | in_new_cage
-pub type Refusal = already_caged | too_heavy | sealed | unknown_cage | unknown_parcel
+
+pub type Refusal =
+  | already_caged
+  | too_heavy
+  | overfills_cage
+  | sealed
+  | unknown_cage
+  | unknown_parcel
 
 // ## Rules
 
@@ -183,6 +190,17 @@ pub fn Cages.move(edit self, barcode: Str, caps: Caps) -> Placed {
 
   parcel = @named.take_out(barcode)
   @place(barcode, parcel, caps)
+}
+
+// Gives a parcel a new weight where it lies. The weight that it has already changes nothing, so
+// even a sealed cage accepts that.
+pub fn Load.reweigh(edit self, barcode: Str, grams: Grams) {
+  cage = @cage else fail Refusal.unknown_cage
+  parcel = @parcels.get(barcode) else fail Refusal.unknown_parcel
+  if grams == parcel.grams { return }
+  if cage.is_sealed { fail Refusal.sealed }
+  if grams - parcel.grams > cage.caps.max_grams - @total_grams() { fail Refusal.overfills_cage }
+  @parcels[barcode] = Parcel { ..parcel, grams }
 }
 
 // Gives the cage its manifest. One that's already sealed keeps the manifest that it has.

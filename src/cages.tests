@@ -68,3 +68,14 @@ test "a parcel that a sealed cage lists is placed again only if that cage has le
   expect cages.place("p0", again, caps) == :in_new_cage
   expect cages.current.parcels["p0"] == Parcel { grams: 200 } and cages.next.parcels["p0"] == again
 }
+
+test "a parcel is reweighed exactly up to its cage's cap, even if the cage is full by count" {
+  var load = load_of([200, 300, 100])
+  expect load.reweigh("p1", 701) fails Refusal.overfills_cage
+  expect load.reweigh("p3", 1) fails Refusal.unknown_parcel
+  expect load == load_of([200, 300, 100])
+  for grams in [700, 1] {
+    load.reweigh("p1", grams)
+    expect load == load_of([200, grams, 100])
+  }
+}

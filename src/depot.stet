@@ -53,6 +53,7 @@ pub fn error_for(refusal: Refusal) -> error.Error {
   match refusal {
     :already_caged => error.conflict("That parcel is already in a cage.", code: "already_caged")
     :too_heavy => error.new(422, "That parcel is over the route's weight cap.", code: "too_heavy")
+    :overfills_cage => error.new(422, "That would put the cage over its cap.", code: "too_heavy")
     :sealed => error.conflict("That parcel is in a sealed cage.", code: "sealed")
     :unknown_parcel => error.new(404, "That parcel isn't in any cage.", code: "unknown_parcel")
     :unknown_cage => error.new(404, "There's no such cage.", code: "unknown_cage")

@@ -106,6 +106,10 @@ fn take_out(client: TestClient, barcode: Str) -> Reply {
   client.post("/removals", json.object().put("barcode", barcode).finish())
 }
 
+fn correct(client: TestClient, barcode: Str, grams: Int) -> Reply {
+  client.post("/weights", json.object().put("barcode", barcode).put("grams", grams).finish())
+}
+
 fn check_in(client: TestClient, barcode: Str, reason: Str = "not_home") -> Reply {
   client.post("/returns", json.object().put("barcode", barcode).put("reason", reason).finish())
 }
@@ -1279,6 +1283,87 @@ test "an old parcel is checked in and goes out again, once its cage has left" {
   })
 }
 
+// ## Corrections
+
+test "a correction that would overfill the cage is refused, whatever the route's caps are now" {
+  with_depot(admin => {
+    for barcode in ["a", "b"] { _ = scan(admin, barcode, 400) }
+    _ = put_route(admin, "north", max_grams: each(100, 1_000, 5_000))
+    for grams in [601, 1_001, 1_000_000_000] {
+      expect told(correct(admin, "a", grams)) == "422 too_heavy"
+    }
+
+    expect stored_lines() == ["north 1 has a of 400", "north 1 has b of 400"]
+    expect told(correct(admin, "a", 600)) == "north 1"
+    expect stored_lines() == ["north 1 has a of 600", "north 1 has b of 400"]
+    expect left_ats(admin).size == 1
+  })
+}
+
+test "a correction needs a barcode and a weight that a scan would take" {
+  with_depot(admin => {
+    _ = scan(admin, "a", 400)
+    for grams in [0, 1_000_000_001] { expect correct(admin, "a", grams).status() == 400 }
+    for barcode in ["", "a\r", " a"] { expect correct(admin, barcode, 1).status() == 400 }
+    expect stored_lines() == ["north 1 has a of 400"]
+  })
+}
+
+test "no weight changes once the cage is sealed or its truck is due" {
+  with_depot(admin => {
+    _ = scan(admin, "a", 400)
+    match each(0..3) {
+      0 => _ = seal(admin, 1)
+      1 => get_ahead_of_job()
+      else => pass_departure()
+    }
+
+    for grams in [399, 401, 1_001] { expect told(correct(admin, "a", grams)) == "409 sealed" }
+    expect told(correct(admin, "a", 400)) == "north 1"
+    expect stored_lines() == ["north 1 has a of 400", "north 1 lists 1 of 400"]
+  })
+}
+
+test "a correction that waits for a lock until its truck has left is refused" {
+  with_depot(admin => {
+    _ = scan(admin, "a", 100)
+    expect outcome(queue_over_departure("north", 1, _ => correct(admin, "a", 200))[0])
+      == "409 sealed"
+  })
+}
+
+test "two corrections and a scan at once don't all get a cage's last room" {
+  with_depot(admin => {
+    barcodes = ["a", "b"]
+    for barcode in barcodes { _ = scan(admin, barcode, 300) }
+    outcomes = tasks.map_index(3, i => {
+      outcome(if i < 2 { correct(admin, barcodes[i], 700) } else { scan(admin, "c", 400) })
+    })
+
+    expect outcomes.count(text => text == "north 1") == 1
+    expect seal(admin, 1).int_at("total_grams") == 1_000
+  })
+}
+
+test "a correction is for the parcel's present trip, and doesn't find one that's back" {
+  with_depot(admin => {
+    expect go_round(admin, "a", "damaged") == "held"
+    went = record_of(admin, 1)
+    for grams in [100, 200] {
+      expect outcome(correct(admin, "a", grams)) == "404 unknown_parcel"
+    }
+
+    back = release(admin, "a")
+    _ = scan(admin, "a", 300)
+    expect told(correct(admin, "a", 200)) == "north 2"
+    expect state(look_up(admin, "a")) == "caged in north 2 200 after damaged north 1 100"
+    expect listed_back(admin).is_empty() and record_of(admin, 1) == went
+
+    _ = take_out(admin, "a")
+    expect look_up(admin, "a").body == back.body and listed_back(admin) == ["a"]
+  })
+}
+
 // ## Scanners and supervisors
 
 test "a scanner sorts parcels, and does nothing else" {
@@ -1748,6 +1833,7 @@ fn set_up_shift(name: Str) -> Customer {
   _ = manifest(supervisor, 1, first)
   _ = look_up(scanner, "{name}-parcel-2")
   _ = move(scanner, "{name}-parcel-2", second)
+  _ = correct(scanner, "{name}-parcel-2", 500)
   _ = take_out(scanner, "{name}-parcel-3")
 
   _ = put_route(supervisor, "{name}-3")
@@ -1762,7 +1848,7 @@ fn set_up_shift(name: Str) -> Customer {
     staff: [admin],
     staff_only: ["/supervisors/*"],
     refused: [
-      (scanner, "/* except /scans /moves /removals /parcels /returns /login /healthz"),
+      (scanner, "/* except /scans /moves /removals /weights /parcels /returns /login /healthz"),
       (scanner, "GET /returns"),
       (anonymous(), "/* except /login /healthz"),
     ],

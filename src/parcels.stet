@@ -18,6 +18,7 @@ pub fn add_routes(edit router: http.Router<Text>) {
     group.change("POST /scans", scan)
     group.change("POST /moves", move)
     group.change("POST /removals", take_out)
+    group.change("POST /weights", correct)
   })
 }
 
@@ -139,7 +140,7 @@ fn move(_: Sorter, edit tx: Tx, wanted: Move) -> Directions {
 
 data Removal is Json { barcode: Barcode }
 
-// Forgets this trip, so that the parcel can be scanned afresh, as when its weight was wrong.
+// Forgets this trip, so that the parcel can be scanned afresh, as when its true weight won't fit.
 fn take_out(_: Sorter, edit tx: Tx, wanted: Removal) {
   from = lock_in_cage(edit tx, wanted.barcode)
   _ = routes.lock(edit tx, from.route.value)
@@ -148,4 +149,17 @@ fn take_out(_: Sorter, edit tx: Tx, wanted: Removal) {
     Chosen { named: from.cage_id() },
     loaded => loaded.named.take_out(wanted.barcode),
   )
+}
+
+data Correction is Json { barcode: Barcode, grams: Grams }
+
+// Puts a misread weight right, and leaves the parcel in its cage.
+fn correct(_: Sorter, edit tx: Tx, wanted: Correction) -> Directions {
+  trip = lock_in_cage(edit tx, wanted.barcode)
+  _ = routes.lock(edit tx, trip.route.value)
+  depot.update(edit tx, Chosen { named: trip.cage_id() }, loaded => {
+    loaded.named.reweigh(wanted.barcode, wanted.grams)
+  })
+
+  directions_to(row.required(trips.latest(edit tx, wanted.barcode)), is_new_cage: false)
 }
