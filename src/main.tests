@@ -1364,6 +1364,49 @@ test "a correction is for the parcel's present trip, and doesn't find one that's
   })
 }
 
+test "a scan or a correction that's sent again under its key doesn't undo a later correction" {
+  with_depot(admin => {
+    keyed = with_key(admin, "correction")
+    scanned = scan(with_key(admin, "scan"), "a", 100)
+
+    // Even one that had nothing to change.
+    grams = each(100, 200)
+    corrected = correct(keyed, "a", grams)
+    _ = correct(admin, "a", 300)
+    expect scan(with_key(admin, "scan"), "a", 100).body == scanned.body
+    expect correct(keyed, "a", grams).body == corrected.body
+    expect outcome(correct(keyed, "a", 400)) == "409 key_reused"
+    expect stored_lines() == ["north 1 has a of 300"]
+
+    _ = take_out(admin, "a")
+    expect outcome(correct(keyed, "a", grams)) == "409 already_done"
+    _ = scan(admin, "a", 400)
+    _ = correct(admin, "a", 500)
+    expect correct(keyed, "a", grams).body == corrected.body
+    expect stored_lines() == ["north 1 has a of 500"]
+  })
+}
+
+test "nor does a correction that was refused, and would now be accepted" {
+  with_depot(admin => {
+    (early, heavy, late) =
+      (with_key(admin, "early"), with_key(admin, "heavy"), with_key(admin, "late"))
+    expect outcome(correct(early, "a", 700)) == "404 unknown_parcel"
+    for barcode in ["a", "b"] { _ = scan(admin, barcode, 400) }
+    expect outcome(correct(heavy, "a", 700)) == "422 too_heavy"
+    _ = send_truck(admin)
+    expect outcome(correct(late, "a", 700)) == "409 sealed"
+
+    _ = check_in(admin, "a")
+    _ = scan(admin, "a", 400)
+    _ = correct(admin, "a", 500)
+    expect [early, heavy, late].map(client => outcome(correct(client, "a", 700)))
+      == ["404 unknown_parcel", "422 too_heavy", "409 sealed"]
+    expect look_up(admin, "a").int_at("grams") == 500
+    expect correct(admin, "a", 700).int_at("grams") == 700
+  })
+}
+
 // ## Scanners and supervisors
 
 test "a scanner sorts parcels, and does nothing else" {
@@ -1727,6 +1770,22 @@ test "whatever fails, a check-in, a release and a scan that are sent again are e
     expect listed_back(admin).is_empty()
     expect stored_lines()
       == ["north 1 has a of 100", "north 1 lists 1 of 100", "north 2 has a of 200"]
+  })
+}
+
+test "whatever fails, a correction that was saved doesn't undo a later one" {
+  set_time_limit(5m)
+  with_depot(admin => {
+    _ = scan(admin, "a", 100)
+    keyed = with_key(admin, "k")
+    first = simulate(() => correct(keyed, "a", 200))
+    is_saved = look_up(admin, "a").int_at("grams") == 200
+    expect is_saved or first.end is not :status(200)
+    expect correct(admin, "a", 300).status() == 200
+
+    // If the first try wasn't saved, then this one is the later correction.
+    expect correct(keyed, "a", 200).int_at("grams") == 200
+    expect stored_lines() == ["north 1 has a of {if is_saved { 300 } else { 200 }}"]
   })
 }
 
