@@ -1407,6 +1407,77 @@ test "nor does a correction that was refused, and would now be accepted" {
   })
 }
 
+test "the cases of the ticket on weights, each going on from the one before" {
+  with_server(() => {
+    admin = log_in("admin")
+    scanner = add_scanner(admin, "dock 1")
+    (w1, w2) = (with_key(scanner, "w1"), with_key(scanner, "w2"))
+    for code in ["upper", "lower"] { _ = put_route(admin, code, max_grams: 10_000) }
+
+    // WA is heavier than it read.
+    scanned = scan(w1, "WA", 2_000, "upper")
+    expect outcome(scan(scanner, "WB", 3_000, "upper")) == "upper 1"
+    for _ in 0..2 {
+      expect body_or_refusal(correct(scanner, "WA", 2_600))
+        == `{"barcode":"WA","grams":2600,"route":"upper","cage":1,"is_new_cage":false}`
+    }
+
+    expect state(look_up(scanner, "WA")) == "caged in upper 1 2600"
+    expect contents_in(admin.get("/routes/upper/cages/1")).starts_with("upper 1 has 2 of 5600:")
+
+    // Later scans go by its new weight.
+    expect told(scan(scanner, "WA", 2_600, "upper")) == "upper 1"
+    expect told(scan(scanner, "WA", 2_000, "upper")) == "409 already_caged"
+    expect scan(w1, "WA", 2_000, "upper").body == scanned.body
+    expect state(look_up(scanner, "WA")) == "caged in upper 1 2600"
+    expect told(scan(scanner, "WC", 4_500, "upper")) == "upper 2, new"
+
+    // WB is corrected in a cage that's no longer current.
+    expect told(correct(scanner, "WB", 1_000)) == "upper 1"
+    expect admin.get("/routes/upper/cages/1").int_at("total_grams") == 3_600
+    expect told(scan(scanner, "WD", 500, "upper")) == "upper 2"
+    expect told(correct(scanner, "WB", 1_500)) == "upper 1"
+    expect admin.get("/routes/upper/cages/1").int_at("total_grams") == 4_100
+    expect left_ats(admin, "upper").size == 2
+
+    // A repeat under a key.
+    corrected = correct(w2, "WC", 4_000)
+    expect corrected.int_at("grams") == 4_000
+    expect correct(scanner, "WC", 4_200).int_at("grams") == 4_200
+    expect correct(w2, "WC", 4_000).body == corrected.body
+    expect state(look_up(scanner, "WC")) == "caged in upper 2 4200"
+    expect admin.get("/routes/upper/cages/2").int_at("total_grams") == 4_700
+
+    // A move and a seal.
+    moved = move(scanner, "WA", "lower")
+    expect outcome(moved) == "lower 1" and moved.int_at("grams") == 2_600
+    expect contents_in(seal(admin, 1, "upper"))
+      == `upper 1 has 1 of 1500: [{"barcode":"WB","grams":1500}]`
+    rows = csv.rows(admin.get("/routes/upper/cages/1/manifest.csv").body, ',')
+    expect rows[1..].map(cells => cells[3..].join("|")) == ["WB|1|1500", "Cage total|1|1500"]
+
+    // Refusals.
+    expect outcome(correct(scanner, "WZ", 100)) == "404 unknown_parcel"
+    for rest in [`,"grams":0`, `,"grams":-5`, `,"grams":1.5`, ""] {
+      expect scanner.post("/weights", `{"barcode":"WD"` + rest + "}").status() == 400
+    }
+
+    expect correct(anonymous(), "WD", 600).status() == 401
+    expect state(look_up(scanner, "WD")) == "caged in upper 2 500"
+    expect told(correct(admin, "WD", 600)) == "upper 2"
+
+    // WC comes back, and goes out again.
+    _ = send_truck(admin, "upper", 10_000)
+    expect state(check_in(scanner, "WC")) == "returned after not_home upper 2 4200"
+    expect outcome(correct(scanner, "WC", 3_900)) == "404 unknown_parcel"
+    expect outcome(scan(scanner, "WC", 4_200, "upper")) == "upper 3"
+    expect told(correct(scanner, "WC", 3_900)) == "upper 3"
+    expect state(look_up(scanner, "WC")) == "caged in upper 3 3900 after not_home upper 2 4200"
+    expect contents_in(manifest(admin, 2, "upper"))
+      == `upper 2 has 2 of 4800: [{"barcode":"WC","grams":4200},{"barcode":"WD","grams":600}]`
+  })
+}
+
 // ## Scanners and supervisors
 
 test "a scanner sorts parcels, and does nothing else" {
