@@ -2008,6 +2008,7 @@ type Step =
   | scan(Label, Hundreds, Code)
   | move(Label, Code)
   | take_out(Label)
+  | correct(Label, Hundreds)
   | check_in(Label, Why)
   | release(Label)
   | seal(Code, Few)
@@ -2148,6 +2149,17 @@ fn Model.add(edit self, label: Label, grams: Int, route: Code) -> Text? {
   opened.directions(label, grams, is_new_cage: true)
 }
 
+fn Model.correct(edit self, label: Label, grams: Int) -> Text {
+  (index, was) = @find(label) else return "404 unknown_parcel"
+  cage = @cages[index]
+  parcels = cage.parcels.map(parcel => if parcel.0 == label { (label, grams) } else { parcel })
+  corrected = ModelCage { ..cage, parcels }
+  if cage.is_sealed() and grams != was { return "409 sealed" }
+  if corrected.grams() > cage.max_grams { return "422 too_heavy" }
+  @cages[index] = corrected
+  @cages[index].directions(label, grams, is_new_cage: false)
+}
+
 // Every truck leaves at half past.
 fn Model.pass_hours(edit self, hours: Int) -> Text {
   for _ in 0..hours {
@@ -2196,6 +2208,7 @@ fn Model.apply(edit self, step: Step) -> Text {
       @cages[index].parcels.retain(parcel => parcel.0 != label)
       "done"
     }
+    :correct(label, hundreds) => @correct(label, hundreds * 100)
     :check_in(label, why) => @check_in(label, why)
     :release(label) => {
       _ = @held.swap_remove(label)
@@ -2314,6 +2327,7 @@ fn send(client: TestClient, step: Step) -> Text {
       reply = take_out(client, label.name)
       if reply.status() == 204 { "done" } else { outcome(reply) }
     }
+    :correct(label, hundreds) => body_or_refusal(correct(client, label.name, hundreds * 100))
     :check_in(label, why) => state(check_in(client, label.name, why.name))
     :release(label) => state(release(client, label.name))
     :seal(route, number) => manifest_in(seal(client, number, route.name))
@@ -2372,7 +2386,7 @@ test "the server agrees with a plain list of cages" (steps: Steps) {
 type Racing = Step
   where match it {
     :scan(label, _, _) | :move(label, _) | :take_out(label) => label is :a | :d
-    :check_in(label, _) | :release(label) => label is :a | :d
+    :correct(label, _) | :check_in(label, _) | :release(label) => label is :a | :d
     :seal(_, _) | :set_route(_, _, _, _) => true
     :pass_hours(_) | :pass_day => false
   }
