@@ -61,6 +61,10 @@ def scan(barcode, grams, route):
     return call(scanner, "POST", "/scans", {"barcode": barcode, "grams": grams, "route": route})
 
 
+def correct(barcode, grams):
+    return send(scanner, "POST", "/weights", {"barcode": barcode, "grams": grams})
+
+
 def when(text):
     return datetime.fromisoformat(text.replace("Z", "+00:00"))
 
@@ -129,6 +133,12 @@ def largest_cage():
     places = at_once(lambda n: scan(barcodes[n], grams, "largest"), MAX_PARCELS)
     assert {place["cage"] for place in places} == {1}
     assert scan("one-more", 1, "largest")["cage"] == 2
+
+    # The cage is at both caps. One parcel makes room for ten grams, and thirty others want one each.
+    assert correct(barcodes[0], MAX_GRAMS)[0] == 422
+    assert correct(barcodes[0], grams - 10)[0] == 200
+    statuses = at_once(lambda n: correct(barcodes[n + 1], grams + 1)[0], 30)
+    assert sorted(statuses) == [200] * 10 + [422] * 20
 
     assert call(scanner, "POST", "/moves", {"barcode": barcodes[0], "route": "largest"})["cage"] == 1
     assert len(call(admin, "GET", "/routes/largest/cages/1")["parcels"]) == MAX_PARCELS
