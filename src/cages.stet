@@ -195,6 +195,25 @@ pub fn Cages.move(edit self, barcode: Str, caps: Caps) -> Placed {
 // Gives a parcel a new weight where it lies. The weight that it has already changes nothing, so
 // even a sealed cage accepts that.
 pub fn Load.reweigh(edit self, barcode: Str, grams: Grams) {
+  // Only that parcel's weight changes, and a refusal changes nothing.
+  claim if succeeds {
+    (old @parcels).get(barcode) is some(was) and @parcels.get(barcode) == Parcel { ..was, grams }
+  }
+
+  claim every other: Text {
+    other == barcode or @parcels.get(other) == (old @parcels).get(other)
+  }
+
+  claim @cage == old @cage and @manifest == old @manifest
+  claim if fails { self == old self }
+
+  // It's refused only if it would change a sealed cage, or leave the cage over its own cap.
+  claim if old @cage is some(cage) and (old @parcels).get(barcode) is some(was) {
+    succeeds
+      == (grams == was.grams
+        or (is_open(old self) and weight_of(old self) - was.grams + grams <= cage.caps.max_grams))
+  }
+
   cage = @cage else fail Refusal.unknown_cage
   parcel = @parcels.get(barcode) else fail Refusal.unknown_parcel
   if grams == parcel.grams { return }
