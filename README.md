@@ -32,7 +32,7 @@ In another shell, log in, set up a route and a scanner, scan a parcel, and seal 
 
 ## What it takes for granted
 
-- **Nobody edits the tables by hand.** The database doesn't check such an edit against a cage's caps or totals. A cage that one overfills can't be sealed, and once its truck is due, that route's scans, moves, seals, check-ins and changes get 500 until the edit is undone.
+- **Nobody edits the tables by hand.** The database doesn't check such an edit against a cage's caps or totals. A cage that one overfills can't be sealed, and once its truck is due, that route's scans, moves, corrections, seals, check-ins and changes get 500 until the edit is undone.
 - **The servers' clocks are right.** One that jumps ahead seals cages and sends them off early, and they can't be reopened. Once it's put right, the trucks that it jumped over seal nothing. To repair that, give each route another departure time, and then its own again.
 - **Scanners strip group separators and spaces.** A barcode that has one gets 400.
 
@@ -45,6 +45,7 @@ Bodies are JSON, and a session's token or a scanner's key is sent as a bearer to
 | Scanner | `POST /scans` `{barcode, grams, route}` | Says which cage the parcel goes in. Each route numbers its cages from 1 |
 | Scanner | `POST /moves` `{barcode, route}` | Moves a missorted parcel to that route, whose cage is picked as for a scan |
 | Scanner | `POST /removals` `{barcode}` | Takes a parcel out of its open cage, so that it can be scanned afresh |
+| Scanner | `POST /weights` `{barcode, grams}` | Corrects a parcel's weight, and leaves it in its cage. The reply is like a scan's, with `is_new_cage: false` |
 | Scanner | `GET /parcels?barcode=…` | Shows a parcel's view, which says where it is and lists its returns |
 | Scanner | `POST /returns` `{barcode, reason}` | Checks in a parcel whose cage has left, and replies with its view. The reason is `not_home`, `missed_truck`, `refused`, `bad_address` or `damaged` |
 | Supervisor | `POST /releases` `{barcode}` | Lifts a parcel's hold, if it has one, and replies with its view |
@@ -59,13 +60,14 @@ Bodies are JSON, and a session's token or a scanner's key is sent as a bearer to
 | Admin | `POST /supervisors` `{name, password}` | Adds a supervisor. `GET /supervisors` lists them, and `DELETE /supervisors/:id` removes one, along with the scanners that they added |
 | Anyone | `POST /login` `{name, password}`, `GET /healthz` | Replies with a `token`, or says whether the server is up |
 
-- **A route's current cage** is its highest-numbered one, if that's open. If it's sealed, the next scan or move to the route opens a new one. Older open cages take no more parcels, but stay open until they're sealed, and their parcels can still be moved out, taken out or scanned again.
+- **A route's current cage** is its highest-numbered one, if that's open. If it's sealed, the next scan or move to the route opens a new one. Older open cages take no more parcels, but stay open until they're sealed, and their parcels can still be moved out, taken out, corrected or scanned again.
+- **A corrected weight** is the parcel's for the rest of that trip, in its view, its cage's totals and room, a move and the manifest. A second scan counts as a repeat only at that weight. Earlier returns keep theirs. A weight that would put the cage over its own cap gets `too_heavy`, so take that parcel out and scan it again, or make room. Once the cage is sealed or its truck is due, any weight but the one that it has gets `sealed`.
 - **A cage leaves** with its route's next departure, whoever sealed it. Its `left_at` is null until then. From then on it's a record of what went, and still shows the parcels that have come back. Just after a departure, a look at a cage, a route's cages or a parcel waits until that has been saved, usually for under half a second. After 5 s it shows things as they're stored.
 - **A parcel's view** has a `status`, which is `caged` (its cage hasn't left), `left`, `returned` or `held`. In the last two it's back, and its `grams`, `route` and `cage` are null. `returns` is oldest first, and each has a `reason`, a `returned_at`, and the `route`, `cage` and `grams` that it left with.
-- **A parcel that's back** is scanned like a new one, unless it's held (NOTES.md says when). If it's then taken out, it's back again, and not held. A move or a removal doesn't find it while it's back. Checking it in again changes nothing, and gets its view if the reason is the same as last time, or else `already_returned`.
+- **A parcel that's back** is scanned like a new one, unless it's held (NOTES.md says when). If it's then taken out, it's back again, and not held. A move, a removal or a correction doesn't find it while it's back. Checking it in again changes nothing, and gets its view if the reason is the same as last time, or else `already_returned`.
 - **Removing a supervisor or an earlier admin stops every handheld that they added,** until it's given a new key. `GET /scanners` shows whose each is, in `added_by`. For someone who leaves on good terms, add `?keep_scanners=true`, and their scanners work until each is deleted. The default is `false`, and any other value gets 400.
 - **A refusal** has an `error`, and the depot's own also have a `code`. Those are 404 `unknown_route`, `unknown_cage` and `unknown_parcel`, 409 `already_caged`, `sealed`, `not_sealed`, `not_left`, `already_returned` and `held`, and 422 `too_heavy`.
-- **Sending again is safe.** The same scan or move gets the same cage, or `sealed` once that's sealed, and a second seal gets the same manifest. A scan of a parcel in an open cage with another route or weight gets `already_caged`. So that a late retry can't undo somebody's move, removal or check-in, or act on the parcel's next trip, send an `idempotency-key` header, which check-ins and releases take too. For a day, a repeat under that key gets the first reply, even if the cage has since been sealed or the parcel moved or checked in. If the parcel has been taken out, a scan or a move gets 409 `already_done`. A scanner that relies on `is_new_cage` must send a key, since a repeat without one gets `false` even if the first opened the cage.
+- **Sending again is safe.** The same scan or move gets the same cage, or `sealed` once that's sealed, and a second seal gets the same manifest. A scan of a parcel in an open cage with another route or weight gets `already_caged`. So that a late retry can't undo somebody's move, removal, correction or check-in, or act on the parcel's next trip, send an `idempotency-key` header, which corrections, check-ins and releases take too. For a day, a repeat under that key gets the first reply, even if the cage has since been sealed or the parcel moved, corrected or checked in. If the parcel has been taken out, a scan, a move or a correction gets 409 `already_done`. A request that was refused is tried afresh, except for a correction, which gets the same refusal until it's sent under a new key. A scanner that relies on `is_new_cage` must send a key, since a repeat without one gets `false` even if the first opened the cage.
 - **In the CSV,** a barcode's cell is exactly the barcode if it has only letters and digits, five or more digits in a row, and a letter other than `E` or `e`. Other barcodes, and route codes, may have a `'` before them, so that a spreadsheet won't change or run them. Most that have a digit do. The JSON never adds one, so a program should read that.
 - **A list** has up to 100 `items`. Pass its `next` as `?after=` for more.
 - **Sizes.** A barcode is 1 to 200 ASCII letters, digits and punctuation marks, and a route's code is 1 to 32 letters, digits, hyphens and underscores. A weight is 1 to 1,000,000,000 grams, and a count cap is 1 to 2,000.
@@ -83,11 +85,13 @@ Bodies are JSON, and a session's token or a scanner's key is sent as a bearer to
 - Placing or moving a parcel puts it in one cage, at its own weight, and loses or moves no other parcel.
 - Either opens a new cage only if the current one can't take the parcel.
 - A parcel that's in no cage but those that have left, or one from another open cage, is refused only if neither the current cage nor an empty one could take it.
+- A correction gives that parcel the new weight, and changes nothing else in its cage. One that's refused changes nothing there.
+- A correction of a parcel that's in the cage is refused just when the weight is new, and the cage is sealed or would be over its weight cap.
 - Any parcel can be taken out of an open cage, and any cage can be sealed.
 
 **Proved of every route and job,** in src/main.stet, src/routes.stet and src/accounts.stet:
 - Before `update` runs, its transaction has asked for the lock on each cage's route and checked whether that truck is due. It reads the clock for that after taking the locks.
-- A scan, a move, a removal, a seal or a route's change sends a truck off only once the clock has reached its `next_departure`.
+- A scan, a move, a removal, a correction, a seal or a route's change sends a truck off only once the clock has reached its `next_departure`.
 - A move takes its two locks in the order of the routes' codes.
 - Every route but `POST /login` and `GET /healthz` asks for a sign-in.
 - A removal without `keep_scanners=true` succeeds only if it has asked for that person's account to be deleted, and then their scanners.
@@ -104,4 +108,4 @@ These proofs see which functions are called, and not what a statement does or wh
 
 The compiler refuses a write from any function of ours that isn't listed in src/main.stet. src/access.stet only lets a statement read cages, parcels and manifests, which leaves `update` to write them. The one exception is for a departure, which sets its cages' `left_at`.
 
-**Only tested:** finding a route's newest cage, and a parcel's cage, status and returns; releases; the list of returns; that a repeat under a key does nothing; that the locks make requests take turns; loading and saving; that a valid request is accepted; that replies, `is_new_cage` and the CSV show what was saved; working out when each truck leaves, that the job sends it off then, and that this seals its cages and sets their `left_at`; the upgrade of cages that were already stored; what a scanner, a supervisor and the admin may each call, and that any of them can be shut out; that a removal ends just that person's keys, even one that's being made, and is never half done; and that no key or password is stored, logged or shown to anyone else. The tests compare the server's replies with a plain model, one call at a time and in races. They also hold locks over a departure, write to the tables directly, and inject crashes and lost replies. test/shift.py races two real copies, fills the largest cage, and sends its parcels back and out again. That scans and departures keep their speed was measured by hand, with 1,500,000 past trips.
+**Only tested:** finding a route's newest cage, and a parcel's cage, status and returns; releases; the list of returns; that a correction is made in the cage of the parcel's present trip; that a repeat under a key does nothing, and so undoes no later correction; that the locks make requests take turns; loading and saving; that a valid request is accepted; that replies, `is_new_cage` and the CSV show what was saved; working out when each truck leaves, that the job sends it off then, and that this seals its cages and sets their `left_at`; the upgrade of cages that were already stored; what a scanner, a supervisor and the admin may each call, and that any of them can be shut out; that a removal ends just that person's keys, even one that's being made, and is never half done; and that no key or password is stored, logged or shown to anyone else. The tests compare the server's replies with a plain model, one call at a time and in races. They also hold locks over a departure, write to the tables directly, and inject crashes and lost replies. test/shift.py races two real copies, fills the largest cage, corrects weights in it, and sends its parcels back and out again. That scans and departures keep their speed was measured by hand, with 1,500,000 past trips.
