@@ -74,33 +74,35 @@ Bodies are JSON, and a session's token or a scanner's key is sent as a bearer to
 
 ## What's proved, and what's only tested
 
-**Proved of every change that goes through `update`** in src/depot.stet, given cages that kept these rules before:
+The proofs are about what's done with the cages and parcels that a request has found. Finding the right ones, passing on what was sent, and replying are only tested, as listed at the end.
+
+**Proved of every change to what a cage holds, and of every seal,** given cages that kept these rules before. These changes all go through `update` in src/depot.stet.
 - No cage goes over its weight cap or its count cap, or has its caps changed.
 - A sealed cage's parcels and manifest never change.
 - A sealed cage has a manifest, whose totals are the sum of its parcels' weights and their count.
-- No parcel ends up in two of the cages that the change loaded, not counting those that have left.
+- No parcel ends up in two cages that haven't left. That's proved of the cages that the change loads, at most three, and the database checks the rest.
 - A parcel only goes into the cage that was found to be its route's newest, or into a new one with the next number. That this number is unused is checked on every call.
 
-**Proved in src/cages.stet,** of the cages that it's given:
-- Placing or moving a parcel puts it in one cage, at its own weight, and loses or moves no other parcel.
-- Either opens a new cage only if the current one can't take the parcel.
-- A parcel that's in no cage but those that have left, or one from another open cage, is refused only if neither the current cage nor an empty one could take it.
+**Proved of each kind of change,** in src/cages.stet:
+- A parcel that's placed or moved ends up in one cage, at its own weight, and no other parcel is lost or moved.
+- A new cage is opened only if the current one can't take the parcel.
+- A parcel that's free to be caged or moved is turned away only if neither the current cage nor an empty one could take it.
 - A correction gives that parcel the new weight, and changes nothing else in its cage. One that's refused changes nothing there.
-- A correction of a parcel that's in the cage is refused just when the weight is new, and the cage is sealed or would be over its weight cap.
+- A new weight for a parcel in a cage is refused just when the cage is sealed or would go over its weight cap. The weight that it already has is accepted.
 - Any parcel can be taken out of an open cage, and any cage can be sealed.
 
-**Proved of every route and job,** in src/main.stet, src/routes.stet and src/accounts.stet:
-- Before `update` runs, its transaction has asked for the lock on each cage's route and checked whether that truck is due. It reads the clock for that after taking the locks.
-- A scan, a move, a removal, a correction, a seal or a route's change sends a truck off only once the clock has reached its `next_departure`.
+**Proved of the steps that the server takes,** in src/main.stet, src/routes.stet and src/accounts.stet:
+- Before `update` changes a cage, its transaction has asked for the lock on that cage's route, then read the clock, and then checked whether the truck is due.
+- A scan, a move, a parcel's removal, a correction, a seal or a change to a route never sends a truck off before its `next_departure`.
 - A move takes its two locks in the order of the routes' codes.
-- Every route but `POST /login` and `GET /healthz` asks for a sign-in.
-- A removal without `keep_scanners=true` succeeds only if it has asked for that person's account to be deleted, and then their scanners.
+- Every call but `POST /login` and `GET /healthz` asks for a sign-in.
+- Removing a person without `keep_scanners=true` succeeds only if it has asked for their account to be deleted, and then their scanners.
 
-**Proved of a scan and a check-in,** in src/parcels.stet and src/returns.stet, given the status and the returns that they found for the parcel:
-- A scan puts a parcel in a cage only if it's new, or is back and isn't held, and then as the trip after its latest.
-- A check-in that succeeds records a return if the parcel's cage has left, and not otherwise. The return has the reason that was sent, and holds the parcel just when NOTES.md says.
+**Proved of a scan and a check-in,** in src/parcels.stet and src/returns.stet:
+- A scan puts a parcel in a cage only if it's new, or is back and isn't held. That begins its next trip.
+- A check-in that succeeds records a return if the parcel has left and isn't back yet, and not otherwise. The return has the reason that was sent, and holds the parcel just when NOTES.md says.
 
-These proofs see which functions are called, and not what a statement does or what a reply says. They trust Postgres and the server library.
+The proofs in those last two lists see which functions are called, and not what their SQL does. They trust Postgres and the server library.
 
 **Checked as each change is saved:**
 - `update` checks the caps and the totals. That check is proved to accept just the cages that keep those two rules.
@@ -108,4 +110,12 @@ These proofs see which functions are called, and not what a statement does or wh
 
 The compiler refuses a write from any function of ours that isn't listed in src/main.stet. src/access.stet only lets a statement read cages, parcels and manifests, which leaves `update` to write them. The one exception is for a departure, which sets its cages' `left_at`.
 
-**Only tested:** finding a route's newest cage, and a parcel's cage, status and returns; releases; the list of returns; that a correction is made in the cage of the parcel's present trip; that a repeat under a key does nothing, and so undoes no later correction; that the locks make requests take turns; loading and saving; that a valid request is accepted; that replies, `is_new_cage` and the CSV show what was saved; working out when each truck leaves, that the job sends it off then, and that this seals its cages and sets their `left_at`; the upgrade of cages that were already stored; what a scanner, a supervisor and the admin may each call, and that any of them can be shut out; that a removal ends just that person's keys, even one that's being made, and is never half done; and that no key or password is stored, logged or shown to anyone else. The tests compare the server's replies with a plain model, one call at a time and in races. They also hold locks over a departure, write to the tables directly, and inject crashes and lost replies. test/shift.py races two real copies, fills the largest cage, corrects weights in it, and sends its parcels back and out again. That scans and departures keep their speed was measured by hand, with 1,500,000 past trips.
+**Only tested:**
+- **Finding things:** a route's newest cage, and a parcel's present trip, cage, status and returns.
+- **Requests:** that each makes the change that was asked for, with the barcode, weight and route that were sent; that a new cage gets its route's caps; that a valid request is accepted; and that a refused move leaves the parcel where it was.
+- **Saving and showing:** loading and saving; that the locks make requests take turns; releases; the list of returns; the upgrade of cages that were already stored; and that replies, `is_new_cage` and the CSV show what was saved.
+- **Repeats:** that an accepted request or a refused correction does nothing when it's repeated under its key, and so undoes no later correction. REVIEWS.md has a case where one does.
+- **Departures:** working out when each truck leaves, that the background job sends it off then and no sooner, and that this seals its cages and sets their `left_at`. So it's only tested that nothing goes into or out of a cage once its truck is due. REVIEWS.md has a case where the seals come late.
+- **Access:** what a scanner, a supervisor and the admin may each call, and that any of them can be shut out; that removing a person ends just their keys, even one that's being made, and is never half done; and that no key or password is stored, logged or shown to anyone else.
+
+The tests compare the server's replies with a plain model, one call at a time and in races. They also hold locks over a departure, write to the tables directly, and inject crashes and lost replies. test/shift.py races two real copies, fills the largest cage, corrects weights in it, and sends its parcels back and out again. That scans and departures keep their speed was measured by hand, with 1,500,000 past trips.
