@@ -41,3 +41,40 @@ I saw each of these. They may be deliberate, but could hurt a user.
 ### Also noticed
 - Each restart with the same ADMIN_NAME logs "WARNING: no working admin has the admin's name", though that admin still works.
 - The CSV can put a `'` inside a barcode as well as before it, which README.md doesn't say. `AB;@1` becomes `'AB;'@1`.
+
+## 2027-01-07, a second review, at baa44b1
+The code is as it was for the review above, so its three bugs stand. I looked elsewhere, and tried:
+- upgrades from the builds before returns and before corrections, with keys that were used beforehand, two copies starting at once, and an old copy still serving;
+- a backup and its restore, and two depots in one database;
+- the database being out of reach over a departure, and about 12,000 keyed calls while its connections were cut at random, which gave about 1,100 failures to retry;
+- a copy that freezes, a route whose lock is held, and a cage that was overfilled by hand;
+- removing a scanner or a supervisor, and changing a password, while up to 12 clients kept using that key or session;
+- odd names, passwords and keys, new admins with a used name or a short password, and paging the routes, scanners, supervisors and returns one item at a time;
+- 318 odd barcodes through three trips each, with moves and corrections, on routes such as `NULL`, `007` and `-`;
+- 1,000 routes leaving at once (1.6 s), 20,000 cages on one route (9 s), and 100 of the largest cages (1.2 s);
+- 1,920 departures around clock changes in 12 zones, against Python's. They differed only for Havana in March 2027, where the program's newer zone data has no change.
+
+After the cut connections, each parcel was where its sorter was last told, at that weight, and each new cage was announced once. I didn't try a clock that jumps.
+
+### Bug
+I found one, which is a second way to the harm in bug 2 above. It needs no key to be used for two corrections.
+
+**A refused correction that's sent again with its JSON laid out differently undoes a later correction.**
+- Input: with a cap of 10,000 g, scan KA at 2,000 g and KB at 3,000 g. Send `{"barcode":"KA","grams":8000}` to `POST /weights` under the key `k1`, which gets 422 `too_heavy`. With no key, correct KB to 1,000 g and KA to 2,600 g. Then send `{"grams":8000,"barcode":"KA"}` under `k1`, from the same scanner.
+- Right: it's refused, and KA stays at 2,600 g. It's the same correction under the same key, so the ticket's second "Must hold" and rule 17 apply. README.md says that it "gets the same refusal until it's sent under a new key".
+- Seen: 200, and KA weighs 8,000 g. Adding spaces to the first body does the same. A scanner could do this by writing its JSON afresh for a retry, from a map that has no fixed order.
+- The very same bytes do get the 422 again. After an accepted correction, the reordered body gets 409 `key_reused` and changes nothing, though README.md promises the first reply and doesn't list that code.
+
+### For the owner to decide
+I saw each of these. They may be deliberate, but could hurt a user.
+1. **Should a retry be recognized once its handheld has been given a new key?** An `idempotency-key` counts only for the scanner key that sent it, which README.md doesn't say. A handheld corrected a parcel to 2,500 g under `c1`, and another corrected it to 3,000 g. I removed the first one's supervisor, and gave it a new key as README.md says to. Its retry under `c1` put the parcel back to 2,500 g. A retried removal likewise took out a parcel that had been scanned afresh. Rules 15 and 17 make no exception for this.
+2. **Should a parcel that's back be able to be held afterward?** I checked one in as `not_home`, and then as `damaged`, as if a sorter had pressed the wrong reason or seen the damage later. That got `already_returned`, even for the admin, and the next scan caged it. So the service has no way to keep it from going out.
+3. **Should putting a route's usual time back send a second truck that day?** I brought a truck forward, let it leave, and put the usual time back before that had come. At the usual time the next cage left too, so its parcel showed as `left` and couldn't be moved. Each such parcel has to be checked in as `missed_truck`. NOTES.md says that a route has one departure a day, but the tickets' cases send several in just this way.
+4. **Should a new password stop the scanners that were added with the old one?** It doesn't. So someone who learns a password and adds a scanner can still take parcels out after it's changed, until that scanner is found and deleted.
+5. **Should the list of supervisors say who added each one?** As NOTES.md says, those that a removed admin added stay. One of them still logged in and added a scanner. `GET /supervisors` has only ids and names, so the new admin can't tell which accounts those are, or who else is an admin.
+
+### Also noticed
+- A misspelled `?keep_scanner=true` is ignored, so the removal gets 204 and that person's handhelds stop for good. An unknown field in a body gets 400.
+- One stuck route can hold up the rest. With its row locked from outside and 20 scans waiting for it, a scan to another route waited 10 s, until the lock was freed. A copy that froze with 8 scans under way held their route for 18 to 24 s on the other copy.
+- `GET /healthz` gives 200 while the database is out of reach and scans get 503.
+- README.md's warnings about a hand edit and about an old copy are true. The first gave that route 500s until it was undone. The second left a parcel `caged` after its truck had gone.
