@@ -9,7 +9,9 @@ import os
 import random
 import socket
 import subprocess
+import threading
 import time
+import uuid
 from concurrent.futures import ThreadPoolExecutor
 from datetime import datetime, timedelta, timezone
 
@@ -31,11 +33,13 @@ def start(port):
     raise AssertionError("the server didn't start")
 
 
-def send(token, method, path, body=None):
+def send(token, method, path, body=None, key=None):
     """Calls either copy, and returns the status and the body's text."""
     headers = {"Content-Type": "application/json"}
     if token:
         headers["Authorization"] = f"Bearer {token}"
+    if key:
+        headers["Idempotency-Key"] = key
     connection = http.client.HTTPConnection("127.0.0.1", random.choice(PORTS), timeout=60)
     connection.request(method, path, None if body is None else json.dumps(body), headers)
     response = connection.getresponse()
@@ -69,14 +73,20 @@ def when(text):
     return datetime.fromisoformat(text.replace("Z", "+00:00"))
 
 
-def depart(code):
-    """Brings the route's truck forward, and waits until it has left."""
+def bring_truck_forward(code):
+    """Sets the route's departure a moment ahead, and returns its time."""
     # On a busy machine the time may have passed before it's saved, and would then mean tomorrow.
     for seconds in [1, 5, 30]:
         route = put_route(code, 1, 1, leaves_in=timedelta(seconds=seconds))
         leaves_at = when(route["next_departure"])
         if leaves_at < datetime.now(timezone.utc) + timedelta(hours=1):
-            break
+            return leaves_at
+    raise AssertionError("the truck wasn't brought forward")
+
+
+def depart(code):
+    """Brings the route's truck forward, and waits until it has left."""
+    bring_truck_forward(code)
     deadline = time.monotonic() + 120
     while call(admin, "GET", f"/routes/{code}/cages?status=open&limit=1")["items"]:
         assert time.monotonic() < deadline, "the departure left a cage open"
@@ -188,13 +198,56 @@ def many_cages_leave_together():
     assert call(admin, "GET", "/routes/singles/cages/2000/manifest")["sealed_by"] == "departure"
 
 
+def depart_amid_refusals(code, path, rest_of_body, has_keys):
+    """Sends off 50 cages, while two clients keep being refused over the first one's parcel."""
+    put_route(code, 100, 1)
+    at_once(lambda n: scan(f"{code}-{n}", 5, code), 50)
+    body = {"barcode": f"{code}-0"} | rest_of_body
+    has_looked = threading.Event()
+
+    def pester():
+        while not has_looked.is_set():
+            status, text = send(scanner, "POST", path, body, str(uuid.uuid4()) if has_keys else None)
+            assert (status, json.loads(text)["code"]) == (409, "sealed"), text
+
+    leaves_at = bring_truck_forward(code)
+    while datetime.now(timezone.utc) < leaves_at:
+        time.sleep(0.001)
+    with ThreadPoolExecutor(2) as pool:
+        clients = [pool.submit(pester) for _ in range(2)]
+        try:
+            view = call(scanner, "GET", f"/parcels?barcode={code}-0")
+            cages = call(admin, "GET", f"/routes/{code}/cages")["items"]
+            delay = datetime.now(timezone.utc) - leaves_at
+        finally:
+            has_looked.set()
+    for client in clients:
+        client.result()
+    assert view["status"] == "left" and delay < timedelta(seconds=3), (code, view["status"], delay)
+    assert [(cage["is_sealed"], when(cage["left_at"])) for cage in cages] == [(True, leaves_at)] * 50
+
+
+def refusals_hold_up_no_departure():
+    for has_keys in [False, True]:
+        code = f"rush-{int(has_keys)}"
+        depart_amid_refusals(f"{code}-a", "/weights", {"grams": 6}, has_keys)
+        depart_amid_refusals(f"{code}-b", "/scans", {"grams": 5, "route": f"{code}-b"}, has_keys)
+        depart_amid_refusals(f"{code}-c", "/removals", {}, has_keys)
+
+
 servers = []
 try:
     for port in PORTS:
         start(port)
     admin = call(None, "POST", "/login", {"name": "admin", "password": PASSWORD})["token"]
     scanner = call(admin, "POST", "/scanners", {"name": "dock 1", "password": PASSWORD})["key"]
-    parts = [scans_moves_and_seals_race, largest_cage, largest_cage_comes_back, many_cages_leave_together]
+    parts = [
+        scans_moves_and_seals_race,
+        largest_cage,
+        largest_cage_comes_back,
+        many_cages_leave_together,
+        refusals_hold_up_no_departure,
+    ]
     for part in parts:
         began = time.monotonic()
         part()
