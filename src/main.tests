@@ -644,8 +644,9 @@ fn either_way() -> (Text, Text) { each(("north", "south"), ("south", "north")) }
 
 // Moves the clock past 18:00, and makes sure that the job hasn't noticed yet.
 fn get_ahead_of_job() {
+  sealed = test_db.rows("select cage from manifest").size
   move_clock(9h)
-  expect test_db.rows("select cage from manifest").is_empty()
+  expect test_db.rows("select cage from manifest").size == sealed
 }
 
 test "a move or a scan ahead of the job can't take a parcel off a truck that has left" {
@@ -670,6 +671,36 @@ test "a move ahead of the job can't put a parcel on a truck that has left" {
     get_ahead_of_job()
     expect outcome(move(admin, "a", to)) == "{to} 2"
     expect manifest(admin, 1, to).json_at("parcels") == `[{"barcode":"b","grams":100}]`
+  })
+}
+
+// The routes "east" and "west" don't exist, and would be locked before and after "north".
+test "however a request about a due truck is answered, the departure has been saved by then" {
+  set_time_limit(5m)
+  with_depot(admin => {
+    expect go_round(admin, "held", "damaged") == "held"
+    _ = put_route(admin, "north")
+    _ = scan(admin, "aboard", 100)
+    _ = scan(admin, "elsewhere", 100, "south")
+    get_ahead_of_job()
+    reply = match each(0..10) {
+      0 => scan(admin, each("aboard", "elsewhere", "held", "new"), each(100, 1_001))
+      1 => scan(admin, "aboard", 100, each("south", "east", "west"))
+      2 => move(admin, "aboard", each("north", "south", "east", "west"))
+      3 => move(admin, "elsewhere", "north")
+      4 => take_out(admin, "aboard")
+      5 => correct(admin, "aboard", each(100, 200, 1_001))
+      6 => check_in(admin, "aboard")
+      7 => release(admin, "aboard")
+      8 => seal(admin, each(2, 3))
+      else => put_route(admin, "north", max_grams: 500)
+    }
+
+    expect test_db.rows("select 1 from cage where route = 'north' and left_at is not null").size
+      == 2
+
+    // The truck isn't the request's doing, so a refusal mustn't say that part of it was done.
+    expect not reply.contains("x-partly-done")
   })
 }
 
