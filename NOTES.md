@@ -21,6 +21,7 @@
 15. While its key lasts, a repeat never returns, releases or cages a parcel a second time.
 16. A correction changes only that parcel's weight, on its present trip. One that's refused changes nothing.
 17. While its key lasts, a repeated scan or correction never undoes a later correction.
+18. No refused request undoes a departure or keeps it from being saved.
 
 ## Other rules
 - A full cage doesn't seal itself. It stays open until a supervisor or its departure seals it.

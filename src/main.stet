@@ -38,9 +38,16 @@ claim never uses Db.write except [
 
 claim never uses access.cages_at_depot except [routes.catch_up]
 
+// A refusal rolls its request's work back, so only these send a truck off. They refuse nothing.
+claim never uses routes.catch_up except [
+  routes.depart_on_time,
+  routes.after_due_trucks,
+  routes.put_route,
+]
+
 // No cage is changed until the transaction has locked all of the change's routes in one go, and has
-// seen to their trucks. The last case is a departure's own seals.
-claim before depot.update(_, chosen, _) inside db.change, routes.depart_on_time {
+// found that no truck is due. The last case is a departure's own seals.
+claim before depot.update(_, chosen, _) inside db.change, db.transaction, routes.depart_on_time {
   (any routes.lock(_, code) returned _ { are_all_on(chosen, [code]) })
     or (any routes.lock_for_move(_, from, to) returned _ { are_all_on(chosen, [from, to]) })
     or any routes.is_due(route, _) returned true { are_all_on(chosen, [route.code.value]) }
@@ -56,7 +63,7 @@ spec fn is_on(cage: depot.CageId?, codes: [Str]) -> Bool {
 }
 
 // A truck is only judged by its locked row, and by a time that was read after taking the locks.
-claim before routes.catch_up(_, route, now) inside db.change, routes.depart_on_time {
+claim before routes.is_due(route, now) inside db.change, db.transaction, routes.depart_on_time {
   (any routes.lock_row(_, _) returned some(locked) { locked == route })
     and after routes.lock_row(_, _) returned _ {
       any Clock.now() returned time { time <= now }

@@ -20,7 +20,7 @@ pub fn add_routes(edit router: http.Router<Text>) {
   router.query("GET /routes/:route/cages/:number/manifest.csv", download_manifest)
 
   // Sealing again gives the same manifest, so there's no need to store the reply.
-  router.change("POST /routes/:route/cages/:number/seal", seal, key: :ignored)
+  router.write("POST /routes/:route/cages/:number/seal", seal)
 }
 
 // ## Cages
@@ -102,14 +102,18 @@ data ManifestView is Json {
   parcels: List<Line>,
 }
 
-fn seal(_: Supervisor, edit tx: Tx, route: RouteCode, number: Int) -> http.Response {
+fn seal(_: Supervisor, route: RouteCode, number: Int) -> ManifestView {
+  routes.after_due_trucks(() => db.transaction(tx => seal_cage(edit tx, route, number)))
+}
+
+fn seal_cage(edit tx: Tx, route: RouteCode, number: Int) -> ManifestView {
   _ = routes.lock(edit tx, route)
   now = Clock.now()
   depot.update(edit tx, Chosen { named: CageId { route, number } }, loaded => {
     loaded.named.seal(now, :supervisor)
   })
 
-  http.json(200, json.encode(manifest_of(edit tx, route, number)))
+  manifest_of(edit tx, route, number)
 }
 
 fn show_manifest(_: Supervisor, edit tx: Tx, route: RouteCode, number: Int) -> ManifestView {

@@ -9,16 +9,17 @@ import server/verbs { Verbs }
 import ./access { Parcels, Routes, Sorter }
 import ./cages { Grams, Parcel, Placed }
 import ./depot { CageId, Chosen }
+import ./retries
 import ./routes { RouteCode }
 import ./trips { Barcode, Trip, View }
 
 pub fn add_routes(edit router: http.Router<Text>) {
   router.with(access.for_sorters, group => {
     group.read("GET /parcels", find_parcel)
-    group.change("POST /scans", scan)
-    group.change("POST /moves", move)
-    group.change("POST /removals", take_out)
-    group.change("POST /weights", correct)
+    retries.add_change(edit group, "POST /scans", scan)
+    retries.add_change(edit group, "POST /moves", move)
+    retries.add_change(edit group, "POST /removals", take_out)
+    retries.add_change(edit group, "POST /weights", correct)
   })
 }
 
@@ -156,7 +157,7 @@ data Correction is Json { barcode: Barcode, grams: Grams }
 // A refusal is kept under its key too. If a repeat ran again, it might be accepted by then, and
 // undo a later correction.
 fn correct(_: Sorter, edit tx: Tx, wanted: Correction) -> http.Attempt<Directions> {
-  directions = tx.savepoint(nested => reweigh(edit nested, wanted)) catch e {
+  directions = tx.savepoint(nested => reweigh(edit nested, wanted)) catch error.Error(e) {
     if e.client_code() is not "unknown_parcel" | "sealed" | "too_heavy" { fail e }
     return :refused(e)
   }

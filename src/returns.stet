@@ -9,16 +9,20 @@ import server/verbs { Verbs }
 import ./access { Sorter, Supervisor }
 import ./depot
 import ./parcels
+import ./retries
 import ./routes { Paging }
 import ./trips { Barcode, Reason, Trip, View }
 
 pub fn add_routes(edit router: http.Router<Text>) {
-  router.with(access.for_sorters, group => group.change("POST /returns", check_in))
+  router.with(
+    access.for_sorters,
+    group => retries.add_change(edit group, "POST /returns", check_in),
+  )
   router.query("GET /returns", list_returns)
-  router.change("POST /releases", release)
+  retries.add_change(edit router, "POST /releases", release)
 }
 
-// Locks the parcel, and sees to its truck if that's due.
+// Locks the parcel, and its route too if its truck might be due.
 fn lock_known(edit tx: Tx, barcode: Barcode) -> Trip {
   trip = parcels.lock_parcel(edit tx, barcode) else fail depot.error_for(:unknown_parcel)
   if trip.status is not :caged { return trip }

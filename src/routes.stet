@@ -91,41 +91,51 @@ fn put_route(_: Supervisor, edit tx: Tx, code: RouteCode, new: Settings) -> Rout
 
 // ## Locks
 
+// A change has found that this route's truck is due, and has to start again once it has gone.
+pub data TruckDue { code: Text }
+
 // Makes changes to the route's cages take turns, so that the cage which one of them finds to be
-// current still is when it commits. If the truck is due, this first seals its cages, so no parcel
-// goes in or out after the departure time, however late the job is.
+// current still is when it commits. It fails with `TruckDue` if the truck is, so no parcel goes in
+// or out after the departure time, however late the job is.
 pub fn lock(edit tx: Tx, code: Str) -> Route {
   claim if succeeds { is_caught_up(code) }
-  claim before catch_up(_, _, now) { is_from_clock(now) }
 
-  route = lock_known(edit tx, code)
-  catch_up(edit tx, route, Clock.now())
+  locked = lock_row(edit tx, code)
+  require_not_due(locked, Clock.now())
 }
 
 // Like `lock` for both routes, and returns `to`. It takes them in the order of their codes, so that
 // moves in opposite directions don't wait for each other.
 pub fn lock_for_move(edit tx: Tx, from: Str, to: Str) -> Route {
   claim if succeeds { is_caught_up(from) and is_caught_up(to) }
-  claim before catch_up(_, _, now) { is_from_clock(now) }
-  claim before lock_row(_, _) { not catch_up called }
+  claim before lock_row(_, _) { not is_due called }
   claim before lock_row(_, code) {
     every lock_row(_, earlier) returned _ { earlier < code }
   }
 
   if from == to { return lock(edit tx, to) }
-  first = lock_known(edit tx, if from < to { from } else { to })
-  second = lock_known(edit tx, if from < to { to } else { from })
+  first = lock_row(edit tx, if from < to { from } else { to })
+  second = lock_row(edit tx, if from < to { to } else { from })
   (source, destination) = if from < to { (first, second) } else { (second, first) }
 
-  // The first route's truck may have left while this waited for the second lock.
+  // The first route's truck may have left while this waited for the second lock. The source's has
+  // to go even if there's no such destination, or a stream of these refusals could keep the job
+  // out.
   now = Clock.now()
-  _ = catch_up(edit tx, source, now)
-  catch_up(edit tx, destination, now)
+  _ = require_not_due(source, now)
+  require_not_due(destination, now)
+}
+
+fn require_not_due(locked: Route?, now: Moment) -> Route {
+  route = locked else fail unknown_route()
+  if is_due(route, now) { fail TruckDue { code: route.code.value } }
+  route
 }
 
 spec fn is_caught_up(code: Str) -> Bool {
   any lock_row(_, wanted) returned some(route) {
-    wanted == code and catch_up(_, route, _) returned _
+    wanted == code
+      and any is_due(judged, now) returned false { judged == route and now < route.next_departure }
   }
 }
 
@@ -133,8 +143,6 @@ spec fn is_caught_up(code: Str) -> Bool {
 spec fn is_from_clock(now: Moment) -> Bool {
   any Clock.now() returned time { time == now }
 }
-
-fn lock_known(edit tx: Tx, code: Str) -> Route { lock_row(edit tx, code) else fail unknown_route() }
 
 fn lock_row(edit tx: Tx, code: Str) -> Route? { tx.find_for_update<Route>(access.routes(), code) }
 
@@ -149,10 +157,28 @@ fn run_departures() {
 }
 
 fn depart_on_time(_: Text, edit tx: Tx, code: Str) {
-  route = lock_known(edit tx, code)
+  route = row.required(lock_row(edit tx, code))
 
   // This server's clock may be behind the one that found the truck to be due.
   _ = catch_up(edit tx, route, max(Clock.now(), route.next_departure))
+}
+
+// Runs a transaction that locks routes. Whenever that finds a truck due, this sends the truck off
+// and runs it again. The departure has a transaction of its own, so a refusal can't roll it back.
+pub inline fn after_due_trucks<R: Owned>(change: fn() -> R fails TruckDue | error.Error) -> R {
+  loop {
+    return change() catch TruckDue(due) {
+      db.beside_the_request(() => db.transaction(tx => depart_if_due(edit tx, due.code)))
+      continue
+    }
+  }
+}
+
+fn depart_if_due(edit tx: Tx, code: Str) {
+  claim before catch_up(_, _, now) { is_from_clock(now) }
+
+  route = row.required(lock_row(edit tx, code))
+  _ = catch_up(edit tx, route, Clock.now())
 }
 
 // A read can't send a truck off, so this waits for the job to, if any of these routes' is due. It
@@ -170,8 +196,8 @@ pub fn named(code: Str) -> sql.Rows<Routes> { access.routes().read_only().where(
 fn is_due(route: Route, now: Moment) -> Bool { route.next_departure <= now }
 
 // If a locked route's truck is due, seals its open cages and sends all of its cages off. Returns it
-// with its next departure. Read `now` once all of the change's routes are locked, since a truck may
-// leave during the wait.
+// with its next departure. Read `now` once the route is locked, since its truck may leave during
+// the wait.
 fn catch_up(edit tx: Tx, route: Route, now: Moment) -> Route {
   claim if succeeds { result.next_departure > now }
 
