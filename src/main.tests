@@ -1509,6 +1509,38 @@ test "the cases of the ticket on weights, each going on from the one before" {
   })
 }
 
+// ## Retries
+
+test "a refused request that's sent again under its key is refused again, and does nothing" {
+  with_depot(admin => {
+    keyed = with_key(admin, "k")
+    step: Step = each(:take_out(:a), :move(:a, :south), :check_in(:a, :not_home), :release(:a))
+    expect send(keyed, step) == "404 unknown_parcel"
+
+    _ = scan(admin, "a", 100)
+    if step is :check_in(_, _) | :release(_) { _ = send_truck(admin) }
+    if step is :release(_) { _ = check_in(admin, "a", "damaged") }
+    view = look_up(admin, "a")
+    expect send(keyed, step) == "404 unknown_parcel"
+    expect look_up(admin, "a").body == view.body
+  })
+}
+
+test "a key that's used for a second refused correction keeps its first answer" {
+  with_depot(admin => {
+    keyed = with_key(admin, "k")
+    for barcode in ["a", "b"] { _ = scan(admin, barcode, 300) }
+    expect outcome(correct(keyed, "a", 800)) == "422 too_heavy"
+    expect outcome(correct(keyed, "a", 750)) == "409 key_reused"
+
+    _ = take_out(admin, "b")
+    _ = correct(admin, "a", 260)
+    expect outcome(correct(keyed, "a", 800)) == "422 too_heavy"
+    expect outcome(correct(keyed, "a", 750)) == "409 key_reused"
+    expect stored_lines() == ["north 1 has a of 260"]
+  })
+}
+
 // ## Scanners and supervisors
 
 test "a scanner sorts parcels, and does nothing else" {
