@@ -2522,3 +2522,75 @@ test "so do calls about a parcel that has left and one that's held" (callers: [[
   set_time_limit(5m)
   race_with_model([:scan(:d, 1, :north), :pass_day, :check_in(:d, :refused)], callers)
 }
+
+// ## The model, with keys
+
+type Sender = admin | ann
+type KeyName = k1 | k2 | k3 | k4 | k5 | k6
+
+type AboutParcel = Racing where it is not :seal(_, _) | :set_route(_, _, _, _)
+
+data KeyedStep { sender: Sender, key: KeyName, step: AboutParcel }
+
+// `answer` is repeated while the parcel has at least `trips` on record.
+data UsedKey { step: Step, answer: Text, trips: Int, hour: Int }
+
+data KeyedModel { depot: Model = Model {}, used: Map<(Sender, KeyName), UsedKey> = Map() }
+
+// Counts the trips of the parcel that a step is about. One that's taken out loses that trip.
+fn Model.trips_for(self, step: Step) -> Int {
+  :scan(label, _, _)
+    | :move(label, _)
+    | :take_out(label)
+    | :correct(label, _)
+    | :check_in(label, _)
+    | :release(label) = step else panic("it's about a parcel")
+  @cages.count(cage => cage.parcels.any(parcel => parcel.0 == label))
+}
+
+fn KeyedModel.apply(edit self, keyed: KeyedStep) -> Text {
+  KeyedStep { sender, key, step } = keyed
+  if @used.get((sender, key)) is some(first) and @depot.hour < first.hour + 24 {
+    if first.step != step { return "409 key_reused" }
+    return if @depot.trips_for(step) < first.trips { "409 already_done" } else { first.answer }
+  }
+
+  answer = @depot.apply(step)
+  trips = match step {
+    _ if answer.starts_with("4") => 0
+    :take_out(_) => 0
+    :check_in(_, _) | :release(_) => 1
+    else => @depot.trips_for(step)
+  }
+
+  @used[(sender, key)] = UsedKey { step, answer, trips, hour: @depot.hour }
+  answer
+}
+
+data Turn { keyed: KeyedStep, then_unkeyed: Racing, then_hours: Few? }
+
+// Every keyed request is sent again after each later turn. Half a day passes twice, so that the
+// earliest keys run out.
+test "a request under a used key changes nothing, whatever has happened since" (turns: [Turn; 10]) {
+  set_time_limit(5m)
+  with_depot(admin => {
+    ann = add_supervisor(admin, "ann")
+    var model = KeyedModel {}
+    for step in opening { expect send(admin, step) == model.depot.apply(step) }
+    for i, turn in turns {
+      for keyed in turns[..i + 1].map(earlier => earlier.keyed) {
+        client = with_key(if keyed.sender is :ann { ann } else { admin }, keyed.key.name)
+        expect send(client, keyed.step) == model.apply(keyed)
+      }
+
+      expect stored_lines() == model.depot.lines()
+      expect send(admin, turn.then_unkeyed) == model.depot.apply(turn.then_unkeyed)
+      hours = if i is 5 | 7 { 12 } else { turn.then_hours else 0 }
+      move_clock(1h * hours)
+      wait(3s)
+      _ = model.depot.pass_hours(hours)
+    }
+
+    expect shown_lines(admin) == model.depot.shown_lines()
+  })
+}
