@@ -18,9 +18,9 @@
 12. Once a removal without `keep_scanners=true` has been answered, no key that this person made works, even one that they were making at that moment.
 13. A held parcel goes into no cage until a supervisor releases it.
 14. A cage leaves once, sealed, with a departure of its route, and its `left_at` is that departure's time from then on.
-15. While its key lasts, a repeat never returns, releases or cages a parcel a second time.
-16. A correction changes only that parcel's weight, on its present trip. One that's refused changes nothing.
-17. While its key lasts, a repeated scan or correction never undoes a later correction.
+15. While its key lasts, a scan, move, removal, correction, check-in or release that was accepted or refused changes nothing when it's repeated, whatever has happened since.
+16. A correction changes only that parcel's weight, on its present trip.
+17. A refused request leaves every parcel as it was, and opens no cage.
 18. No refused request undoes a departure or keeps it from being saved.
 
 ## Other rules
@@ -31,7 +31,6 @@
 - A return can't be corrected or deleted.
 - A route has one departure a day, at the same local time, and it seals all of the route's open cages.
 - A correction to the weight that a parcel already has changes nothing, so it gets 200 even if its cage is sealed or has left.
-- A correction that's refused under a key gets the same refusal when it's repeated, even if it would now be accepted. Otherwise it could undo a later one.
 - A cage keeps the caps that it was opened with, and a correction is judged by those. A route's new caps are for the cages that it opens afterward.
 - A route's new departure time applies to the cages that are already open. If that time has passed today, they wait for tomorrow.
 - A cage that's sealed by its departure shows that time on its manifest, even if the service was down then.

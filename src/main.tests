@@ -1541,6 +1541,48 @@ test "a key that's used for a second refused correction keeps its first answer" 
   })
 }
 
+test "a key is used up for a day, and is then free" {
+  with_depot(admin => {
+    (refused, accepted) = (with_key(admin, "refused"), with_key(admin, "accepted"))
+    refusal = correct(refused, "a", 200)
+    _ = scan(accepted, "a", 100)
+    move_clock(day - 1m)
+    wait(3s)
+    expect correct(refused, "a", 200).body == refusal.body
+    for keyed in [refused, accepted] { expect state(release(keyed, "a")) == "409 key_reused" }
+
+    move_clock(1m)
+    for keyed in [refused, accepted] { expect state(release(keyed, "a")) == "left in north 1 100" }
+  })
+}
+
+test "a 400, a 401 or a failure leaves its key unused" {
+  with_depot(admin => {
+    keyed = with_key(add_scanner(admin, "dock 1"), "k")
+    _ = scan(admin, "a", 1_000)
+    expect scan(keyed, "b", 0).status() == 400 and release(keyed, "a").status() == 401
+
+    with db.Pool = db.new_pool(), db.Db = test_db.of_scene() {
+      db.transaction(tx => tx.execute("update parcel set grams = 1001"))
+    }
+
+    get_ahead_of_job()
+    expect scan(keyed, "b", 100).status() == 500
+    expect outcome(scan(keyed, "b", 100, "south")) == "south 1"
+  })
+}
+
+test "of the requests that race for a key, one is answered, and so are its twins" {
+  with_depot(admin => {
+    _ = scan(admin, "a", 100)
+    if each(false, true) { get_ahead_of_job() }
+    weights = [each(200, 2_000), each(300, 3_000)]
+    outcomes = tasks.map_index(6, i => outcome(correct(with_key(admin, "k"), "a", weights[i % 2])))
+    expect outcomes[..2].count(text => text == "409 key_reused") == 1
+    for i, text in outcomes { expect text == outcomes[i % 2] }
+  })
+}
+
 // ## Scanners and supervisors
 
 test "a scanner sorts parcels, and does nothing else" {
@@ -1898,8 +1940,19 @@ test "whatever fails, a check-in, a release and a scan that are sent again are e
   with_depot(admin => {
     _ = scan(admin, "a", 100)
     pass_departure()
-    _ = simulate(() => send_a_out_again(admin))
-    expect send_a_out_again(admin).all(reply => reply.status() == 200)
+    first = simulate(() => send_a_out_again(admin))
+    again = send_a_out_again(admin)
+    expect again[..2].all(reply => reply.status() == 200)
+    if first[2].end is :status(200 | 409) { expect again[2].body == first[2].body }
+
+    // A scan that was refused because a step before it had failed needs a new key.
+    if outcome(again[2]) is "409 sealed" | "409 held" {
+      expect first[..2].any(reply => reply.end is not :status(200))
+      expect scan(with_key(admin, "new scan"), "a", 200).status() == 200
+    } else {
+      expect again[2].status() == 200
+    }
+
     expect state(look_up(admin, "a")) == "caged in north 2 200 after refused north 1 100"
     expect listed_back(admin).is_empty()
     expect stored_lines()
@@ -1920,6 +1973,23 @@ test "whatever fails, a correction that was saved doesn't undo a later one" {
     // If the first try wasn't saved, then this one is the later correction.
     expect correct(keyed, "a", 200).int_at("grams") == 200
     expect stored_lines() == ["north 1 has a of {if is_saved { 300 } else { 200 }}"]
+  })
+}
+
+test "whatever fails, a refusal that was sent is given again, and its truck has left" {
+  set_time_limit(5m)
+  with_depot(admin => {
+    _ = scan(admin, "a", 100)
+    get_ahead_of_job()
+    keyed = with_key(admin, "k")
+    first = simulate(() => take_out(keyed, "a"))
+    if first.end is not :status(409) { expect outcome(take_out(keyed, "a")) == "409 sealed" }
+    expect stored_lines() == ["north 1 has a of 100", "north 1 lists 1 of 100"]
+
+    _ = check_in(admin, "a")
+    _ = scan(admin, "a", 200)
+    expect outcome(take_out(keyed, "a")) == "409 sealed"
+    expect outcome(look_up(admin, "a")) == "north 2"
   })
 }
 

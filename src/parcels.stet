@@ -2,7 +2,7 @@
 import error
 import json { Json }
 import server/db { Tx }
-import server/http { Response }
+import server/http
 import server/row
 import server/row_ids { Id }
 import server/verbs { Verbs }
@@ -154,19 +154,8 @@ fn take_out(_: Sorter, edit tx: Tx, wanted: Removal) {
 
 data Correction is Json { barcode: Barcode, grams: Grams }
 
-// A refusal is kept under its key too. If a repeat ran again, it might be accepted by then, and
-// undo a later correction.
-fn correct(_: Sorter, edit tx: Tx, wanted: Correction) -> http.Attempt<Directions> {
-  directions = tx.savepoint(nested => reweigh(edit nested, wanted)) catch error.Error(e) {
-    if e.client_code() is not "unknown_parcel" | "sealed" | "too_heavy" { fail e }
-    return :refused(e)
-  }
-
-  :passed(directions)
-}
-
 // Puts a misread weight right, and leaves the parcel in its cage.
-fn reweigh(edit tx: Tx, wanted: Correction) -> Directions {
+fn correct(_: Sorter, edit tx: Tx, wanted: Correction) -> Directions {
   trip = lock_in_cage(edit tx, wanted.barcode)
   _ = routes.lock(edit tx, trip.route.value)
   depot.update(edit tx, Chosen { named: trip.cage_id() }, loaded => {

@@ -3,37 +3,69 @@ import error
 import json { Json }
 import type_parts
 import server/db { Tx }
-import server/http { Input, SignedIn }
+import server/http { Input, Reply, Response, SignedIn }
+import server/kept_replies
 import server/marks
-import server/repeats
+import server/repeats { SavedResponse }
 import server/row_ids { Searchable }
-import server/verbs
 import ./routes { TruckDue }
 
-// Like `router.change`, for a handler that may find a truck due.
-pub inline fn add_change<Body: Json + Input + Owned, R: Searchable + verbs.Outcome of db.Recorded>(
+// Like `router.change`, but a refusal uses up its key just as an acceptance does, and the handler
+// may find a truck due.
+pub inline fn add_change<Body: Json + Input + Owned, R: Reply + Searchable + Owned>(
   edit router: http.Router<Text>,
   endpoint: Endpoint<Body>,
-  handler: pure fn(
-    SignedIn<Text>,
-    edit Tx,
-    Body,
-  ) -> R fails TruckDue | error.Error allowing marks.InTx,
+  handler: Handler<Body, R>,
 ) {
   from handler
 
   router.writes(endpoint.planned, call => {
     body = call.sent().read<Body>()
     key = repeats.key_sent(call)
-    routes.after_due_trucks(() => {
-      verbs.change_once<http.Router<Text>, SignedIn<Text>, (), R>(
-        call,
-        key,
-        :optional,
-        (by, tx) => { handler(by, edit tx, body) },
-      )
-    })
+    routes.after_due_trucks(() => db.transaction(tx => match tx.claim_key(key) {
+      :first | :lapsed => answer_first(edit tx, call, body, handler)
+      :same(kept) => answer_again<R>(edit tx, kept, call.by.role)
+      :different(key_reused) => fail key_reused
+      :running => fail repeats.still_running()
+      :unsettled => fail repeats.unsettled()
+    }))
   })
+}
+
+pub type Handler<Body, R> =
+  pure fn(SignedIn<Text>, edit Tx, Body) -> R fails TruckDue | error.Error allowing marks.InTx
+
+// Runs the handler, and keeps its answer under the key. Nothing else is saved of a refusal.
+inline fn answer_first<Body, R: Reply + Searchable + Owned>(
+  edit tx: Tx,
+  call: http.Call<SignedIn<Text>>,
+  body: Body,
+  handler: Handler<Body, R>,
+) -> Response {
+  reply = tx.savepoint(nested => handler(call.by, edit nested, body)) catch error.Error(e) {
+    if e.status is not 404 | 409 | 422 { fail e }
+
+    // `kept_replies` would let another request take over a refusal's key.
+    refusal = http.json_errors(call.request, e)
+    tx.remember(json.encode(SavedResponse.of(refusal)))
+    return refusal
+  }
+
+  shown = kept_replies.rows_shown(reply)
+  response = reply.respond()
+  kept_replies.keep(edit tx, :passed(response), call.by.role, shown)
+  response
+}
+
+// Only a refusal is kept as text. An acceptance turns into `already_done` while its parcel is taken
+// out.
+fn answer_again<R: Searchable>(edit tx: Tx, kept: repeats.Kept, role: Int) -> Response {
+  text = kept.text() catch _ {
+    return kept_replies.again<R>(edit tx, kept, role).to_response()
+  }
+
+  refusal = json.try_decode<SavedResponse>(text) else panic("`answer_first` wrote it")
+  refusal.replay()
 }
 
 // A method and a path, as in "POST /scans", for a signed-in caller who sends a `Body`.
