@@ -227,5 +227,10 @@ pub Migrations is db.Schema {
         """,
     ),
     db_rules.on_delete("return_is_never_deleted", "parcel_return", "false"),
+    // An older build kept a refused correction in a way that lets another request take its key.
+    db.step(
+      "use_up_refused_keys",
+      "update acted_once set outcome = 'saved' where outcome = 'refused'",
+    ).ignorable(),
   ]
 }

@@ -1583,6 +1583,53 @@ test "of the requests that race for a key, one is answered, and so are its twins
   })
 }
 
+// The hashes that the build before src/retries.stet stored for `old_requests`, without its replies.
+const old_keys: Sql = """
+  insert into acted_once (who, key, sum, status, rank, outcome)
+  select 'admin', repeat(chr(10), 2) || key, decode(sum, 'hex'), status, 1, outcome from (values
+    ('fee21d14f2bf50dbe206604252f51fc78be57f07615e4694b1cd5001b7d1734b',
+      '7d159902b88b8581a7918d2752cf9abc5c4ed28f7fed0eda5a19eaf870ee0103', 200, 'saved'),
+    ('5da6da949fbb78f73d0f330bdb45785a446dac730f1a0a28f4b63074b79e85c3',
+      '4da0710d3f15d9f94fdc88f3a2c697ec6099d21f2d94687a37e5885c4c347bb3', 200, 'saved'),
+    ('56c5288fc0b788b4c283f0c3f319b6fa508c0dfb3342f7a1b69976db98473112',
+      '097745f01494e4dd2ba186a197494ea070a7c20da15f1794049140099897f571', 404, 'refused'),
+    ('df51e9492339d347b661ebe5e060112da2a8b62c240a71737ed098cdb2c1eec8',
+      'fdca6fb9d1ada79b0eeec3328586f87f6692d614aa896f5c69fd3fa5fe8a1e6e', 404, 'refused')
+  ) used (key, sum, status, outcome)
+  """
+
+const old_requests: [(Str, Str, Str)] = [
+  ("scan", "/scans", `{"barcode":"a","grams":100,"route":"north"}`),
+  ("correction", "/weights", `{"grams": 200, "barcode": "a"}`),
+  ("refused", "/weights", `{"barcode":"b","grams":300}`),
+  ("refused, spaced", "/weights", `{"grams": 400, "barcode": "b"}`),
+]
+
+test "a key that an older build used is still used up" {
+  test_db.run(
+    main,
+    database.Migrations.steps[..27],
+    settings: admin_settings,
+    inserts: [old_keys],
+    () => {
+      admin = log_in("admin")
+      id = id_of(admin, "admin")
+      with db.Pool = db.new_pool(), db.Db = test_db.of_scene() {
+        db.transaction(tx => tx.execute("update acted_once set who = {id}"))
+      }
+
+      _ = put_route(admin, "north")
+      _ = scan(admin, "b", 500)
+      for (key, path, body) in old_requests {
+        expect with_key(admin, key).post(path, body).status() is 404 | 409
+        expect outcome(correct(with_key(admin, key), "b", 600)) == "409 key_reused"
+      }
+
+      expect stored_lines() == ["north 1 has b of 500"]
+    },
+  )
+}
+
 // ## Scanners and supervisors
 
 test "a scanner sorts parcels, and does nothing else" {
