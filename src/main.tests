@@ -1541,6 +1541,20 @@ test "a key that's used for a second refused correction keeps its first answer" 
   })
 }
 
+test "a retry is recognized with its fields swapped" {
+  with_depot(admin => {
+    (refused, accepted) = (with_key(admin, "refused"), with_key(admin, "accepted"))
+    for barcode in ["a", "b"] { _ = scan(admin, barcode, 300) }
+    expect outcome(correct(refused, "a", 800)) == "422 too_heavy"
+    _ = take_out(admin, "b")
+    corrected = correct(accepted, "a", 260)
+
+    expect outcome(refused.post("/weights", `{"grams":800,"barcode":"a"}`)) == "422 too_heavy"
+    expect accepted.post("/weights", `{"grams":260,"barcode":"a"}`).body == corrected.body
+    expect stored_lines() == ["north 1 has a of 260"]
+  })
+}
+
 test "a key is used up for a day, and is then free" {
   with_depot(admin => {
     (refused, accepted) = (with_key(admin, "refused"), with_key(admin, "accepted"))
