@@ -1555,6 +1555,56 @@ test "a retry is recognized with its fields swapped" {
   })
 }
 
+type Layout = reversed | spaced | escaped
+
+// Writes a JSON object, in which a value that's all digits is a number.
+fn laid_out(fields: [(Str, Str)], layouts: [Layout]) -> Text {
+  gap = if layouts.has(:spaced) { " \n\t" } else { "" }
+  members = fields.map(((name, value)) => {
+    written: Text = if value.to_int() is none { in_quotes(value, layouts) } else { value }
+    "{gap}{in_quotes(name, layouts)}{gap}:{gap}{written}{gap}"
+  })
+
+  "\{" + (if layouts.has(:reversed) { members.reversed() } else { members }).join(",") + "}" + gap
+}
+
+fn in_quotes(text: Str, layouts: [Layout]) -> Text {
+  if not layouts.has(:escaped) { return json.quote(text) }
+  `"` + text.bytes.map(byte => `\u` + Int(byte).hex(4)).join("") + `"`
+}
+
+const keyed_calls: [(Str, [(Str, Str)])] = [
+  ("/scans", [("grams", "100"), ("route", "north")]),
+  ("/moves", [("route", "south")]),
+  ("/weights", [("grams", "200")]),
+  ("/returns", [("reason", "damaged")]),
+  ("/releases", []),
+  ("/removals", []),
+]
+
+// Each call accepts at least one of these parcels, and refuses at least one.
+test "every call's retry gets its first answer, however either is laid out" {
+  set_time_limit(5m)
+  first_layouts = Layout.all.filter(_ => each(false, true))
+  with_depot(admin => {
+    _ = scan(admin, "left", 100)
+    _ = send_truck(admin)
+    _ = scan(admin, "caged", 100)
+    for (path, rest) in keyed_calls {
+      for barcode in ["caged", "left", "new{path}"] {
+        keyed = with_key(admin, "{path} {barcode}")
+        fields = [("barcode", barcode[..])] + rest
+        first = keyed.post(path, laid_out(fields, first_layouts))
+        expect first.status() is 200 | 204 | 404 | 409
+        for layout in Layout.all {
+          again = keyed.post(path, laid_out(fields, [layout]))
+          expect again.status() == first.status() and again.body == first.body
+        }
+      }
+    }
+  })
+}
+
 test "a key is used up for a day, and is then free" {
   with_depot(admin => {
     (refused, accepted) = (with_key(admin, "refused"), with_key(admin, "accepted"))
