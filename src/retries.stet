@@ -10,8 +10,8 @@ import server/repeats { SavedResponse }
 import server/row_ids { Searchable }
 import ./routes { TruckDue }
 
-// Like `router.change`, but a refusal uses up its key just as an acceptance does, and the handler
-// may find a truck due.
+// Like `router.change`, but a repeat is known by its values, a refusal uses up its key just as an
+// acceptance does, and the handler may find a truck due.
 pub inline fn add_change<Body: Json + Input + Owned, R: Reply + Searchable + Owned>(
   edit router: http.Router<Text>,
   endpoint: Endpoint<Body>,
@@ -21,7 +21,10 @@ pub inline fn add_change<Body: Json + Input + Owned, R: Reply + Searchable + Own
 
   router.writes(endpoint.planned, call => {
     body = call.sent().read<Body>()
-    key = repeats.key_sent(call)
+
+    // The library compares bytes, so give it the same ones for the same values.
+    values = json.encode(body)
+    key = repeats.key_sent(call.reading(call.request.with_body(values)))
     routes.after_due_trucks(() => db.transaction(tx => match tx.claim_key(key) {
       :first | :lapsed => answer_first(edit tx, call, body, handler)
       :same(kept) => answer_again<R>(edit tx, kept, call.by.role)
