@@ -879,6 +879,15 @@ test "a cage that's looked at ahead of the job has left, and has its manifest" {
   })
 }
 
+test "a manifest that's asked for just after its departure waits for it" {
+  with_depot(admin => {
+    _ = scan(admin, "a", 100)
+    get_ahead_of_job()
+    shown = admin.get("/routes/north/cages/1/{each("manifest", "manifest.csv")}")
+    expect shown.status() == 200 and shown.contains(first_truck)
+  })
+}
+
 test "a route whose departure fails can still be looked at" {
   with_depot(admin => {
     _ = scan(admin, "a", 1_000)
