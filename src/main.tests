@@ -888,6 +888,24 @@ test "a manifest that's asked for just after its departure waits for it" {
   })
 }
 
+test "a cage, a manifest or a parcel looks the same ahead of the job as after it" {
+  path = match each(0..4) {
+    0 => "/routes/north/cages?status={each("", "open", "sealed")}"
+    1 => "/routes/north/cages/{each(1..4)}{each("", "/manifest", "/manifest.csv")}"
+    2 => "/parcels?barcode={each("a", "b")}"
+    else => "/returns"
+  }
+
+  with_depot(admin => {
+    for barcode in ["a", "b"] { _ = scan(admin, barcode, 600) }
+    _ = seal(admin, 1)
+    get_ahead_of_job()
+    early = admin.get(path)
+    wait(3s)
+    expect early.body == admin.get(path).body
+  })
+}
+
 test "a route whose departure fails can still be looked at" {
   with_depot(admin => {
     _ = scan(admin, "a", 1_000)
