@@ -16,8 +16,8 @@ import ./routes { Paging, RouteCode }
 pub fn add_routes(edit router: http.Router<Text>) {
   router.read("GET /routes/:route/cages", list_cages)
   router.read("GET /routes/:route/cages/:number", show_cage)
-  router.query("GET /routes/:route/cages/:number/manifest", show_manifest)
-  router.query("GET /routes/:route/cages/:number/manifest.csv", download_manifest)
+  router.read("GET /routes/:route/cages/:number/manifest", show_manifest)
+  router.read("GET /routes/:route/cages/:number/manifest.csv", download_manifest)
 
   // Sealing again gives the same manifest, so there's no need to store the reply.
   router.write("POST /routes/:route/cages/:number/seal", seal)
@@ -116,13 +116,14 @@ fn seal_cage(edit tx: Tx, route: RouteCode, number: Int) -> ManifestView {
   manifest_of(edit tx, route, number)
 }
 
-fn show_manifest(_: Supervisor, edit tx: Tx, route: RouteCode, number: Int) -> ManifestView {
-  manifest_of(edit tx, route, number)
+fn show_manifest(_: Supervisor, route: RouteCode, number: Int) -> ManifestView {
+  routes.wait_for_trucks(routes.named(route))
+  db.snapshot(tx => manifest_of(edit tx, route, number))
 }
 
 // The sheet is for a spreadsheet, which mustn't take a code for a formula, a number or a date.
-fn download_manifest(_: Supervisor, edit tx: Tx, route: RouteCode, number: Int) -> http.Response {
-  manifest = manifest_of(edit tx, route, number)
+fn download_manifest(supervisor: Supervisor, route: RouteCode, number: Int) -> http.Response {
+  manifest = show_manifest(supervisor, route, number)
   sealed_at = "{manifest.sealed_at}"
 
   // The barcode's format is left off this list, so that each row can choose its own.
