@@ -1721,6 +1721,94 @@ test "a key that an older build used is still used up" {
   )
 }
 
+// The departures of the last case are in test/shift.py.
+test "the cases of the ticket on retries, each going on from the one before" {
+  with_server(() => {
+    admin = log_in("admin")
+    scanner = add_scanner(admin, "dock 1")
+    for code in ["quay", "yard"] { _ = put_route(admin, code, 10_000, 5) }
+
+    // A removal and a move come before the scan.
+    for is_repeat in [false, true] {
+      if is_repeat { _ = scan(scanner, "RA", 1_000, "quay") }
+      expect outcome(take_out(with_key(scanner, "r1"), "RA")) == "404 unknown_parcel"
+      expect outcome(move(with_key(scanner, "r2"), "RA", "yard")) == "404 unknown_parcel"
+    }
+
+    expect outcome(look_up(scanner, "RA")) == "quay 1"
+    expect outcome(move(with_key(scanner, "r3"), "RA", "yard")) == "yard 1"
+
+    // A scan that disagrees.
+    r4 = with_key(scanner, "r4")
+    _ = scan(scanner, "RB", 2_600, "quay")
+    expect outcome(scan(r4, "RB", 2_000, "quay")) == "409 already_caged"
+    expect correct(scanner, "RB", 2_650).status() == 200 and take_out(scanner, "RB").status() == 204
+    expect outcome(scan(r4, "RB", 2_000, "quay")) == "409 already_caged"
+    expect look_up(scanner, "RB").status() == 404
+
+    // A check-in and a release come before the truck, and its manifest just after.
+    (r5, r6) = (with_key(scanner, "r5"), with_key(admin, "r6"))
+    expect state(check_in(r5, "RA")) == "409 not_left"
+    expect state(release(r6, "RC")) == "404 unknown_parcel"
+    _ = scan(scanner, "RC", 500, "yard")
+    expect outcome(manifest(admin, 1, "yard")) == "409 not_sealed"
+    soon = put_route(admin, "yard", 10_000, 5, "{Clock.now() + 2s}"[11..19])
+    leaves_at = time.parse(soon.text_at("next_departure")) else panic("a time")
+    wait(leaves_at + 20ms - Clock.now())
+    (listed, file) = tasks.all(
+      () => manifest(admin, 1, "yard"),
+      () => admin.get("/routes/yard/cages/1/manifest.csv"),
+    )
+    expect contents_in(listed)
+      == `yard 1 has 2 of 1500: [{"barcode":"RA","grams":1000},{"barcode":"RC","grams":500}]`
+    expect csv.rows(file.body, ',')[1..].map(cells => cells[3..].join("|"))
+      == ["RA|1|1000", "RC|1|500", "Cage total|2|1500"]
+
+    expect state(check_in(r5, "RA")) == "409 not_left"
+    expect state(look_up(scanner, "RA")) == "left in yard 1 1000"
+    _ = check_in(scanner, "RC", "damaged")
+    expect state(release(r6, "RC")) == "404 unknown_parcel"
+    expect state(look_up(scanner, "RC")) == "held after damaged yard 1 500"
+
+    // One key for several requests.
+    (k1, k2, k3) = (with_key(scanner, "k1"), with_key(scanner, "k2"), with_key(scanner, "k3"))
+    for (barcode, grams) in [("KA", 2_000), ("KB", 3_000)] {
+      expect outcome(scan(scanner, barcode, grams, "quay")) == "quay 1"
+    }
+
+    expect outcome(correct(k1, "KA", 8_000)) == "422 too_heavy"
+    expect outcome(correct(k1, "KA", 7_500)) == "409 key_reused"
+    _ = correct(scanner, "KB", 1_000)
+    corrected = correct(k2, "KA", 2_600)
+    expect outcome(correct(k1, "KA", 8_000)) == "422 too_heavy"
+    expect outcome(take_out(k1, "KA")) == "409 key_reused"
+    expect state(look_up(scanner, "KA")) == "caged in quay 1 2600"
+    expect admin.get("/routes/quay/cages/1").int_at("total_grams") == 3_600
+
+    // Other layouts.
+    expect outcome(k1.post("/weights", `{"grams":8000,"barcode":"KA"}`)) == "422 too_heavy"
+    _ = correct(scanner, "KA", 2_700)
+    expect k2.post("/weights", `{ "grams": 2600, "barcode": "\u004bA" }`).body == corrected.body
+    expect corrected.int_at("grams") == 2_600 and look_up(scanner, "KA").int_at("grams") == 2_700
+
+    // A 400, another scanner's key, and a parcel that's taken out and scanned afresh.
+    expect scan(k3, "KC", 0, "quay").status() == 400
+    scanned = scan(k3, "KC", 400, "quay")
+    expect outcome(scanned) == "quay 1"
+    expect correct(with_key(add_scanner(admin, "dock 2"), "k1"), "KC", 450).status() == 200
+    _ = take_out(scanner, "KC")
+    expect outcome(scan(k3, "KC", 400, "quay")) == "409 already_done"
+    expect outcome(scan(scanner, "KC", 900, "yard")) == "yard 2"
+    expect scan(k3, "KC", 400, "quay").body == scanned.body
+    expect state(look_up(scanner, "KC")) == "caged in yard 2 900"
+
+    // A move that no cage could take.
+    _ = put_route(admin, "rush", 100, 1)
+    expect outcome(move(with_key(scanner, "k4"), "KA", "rush")) == "422 too_heavy"
+    expect outcome(look_up(scanner, "KA")) == "quay 1" and left_ats(admin, "rush").is_empty()
+  })
+}
+
 // ## Scanners and supervisors
 
 test "a scanner sorts parcels, and does nothing else" {
