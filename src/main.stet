@@ -70,6 +70,11 @@ claim before routes.is_due(route, now) inside db.change, db.transaction, routes.
     }
 }
 
+// No request gets to a parcel unless its transaction has found that the key, if any, is unused.
+claim before parcels.lock_parcel(_, _) inside db.transaction {
+  any db.Tx.claim_key(_, _) returned earlier { earlier is :first | :lapsed }
+}
+
 fn add_routes(edit router: http.Router<Text>) {
   // Nobody gets in without signing in.
   claim before http.Router.adds(_, route, _) {
