@@ -60,8 +60,8 @@ inline fn answer_first<Body, R: Reply + Searchable + Owned>(
   response
 }
 
-// Only a refusal is kept as text. An acceptance turns into `already_done` while its parcel is taken
-// out.
+// Only a refusal is kept as text, so `text` fails for an acceptance. The library repeats that, or
+// says `already_done` while its parcel is taken out.
 fn answer_again<R: Searchable>(edit tx: Tx, kept: repeats.Kept, role: Int) -> Response {
   text = kept.text() catch _ {
     return kept_replies.again<R>(edit tx, kept, role).to_response()

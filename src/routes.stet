@@ -118,9 +118,8 @@ pub fn lock_for_move(edit tx: Tx, from: Str, to: Str) -> Route {
   second = lock_row(edit tx, if from < to { to } else { from })
   (source, destination) = if from < to { (first, second) } else { (second, first) }
 
-  // The first route's truck may have left while this waited for the second lock. The source's has
-  // to go even if there's no such destination, or a stream of these refusals could keep the job
-  // out.
+  // The first route's truck may have left while this waited for the second lock. The source comes
+  // first, or refusals for an unknown destination could keep the job from its truck.
   now = Clock.now()
   _ = require_not_due(source, now)
   require_not_due(destination, now)
