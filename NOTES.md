@@ -1,7 +1,7 @@
 # Notes
 
 ## Open questions about the spec
-1. The ticket on weights has a correction take effect "whether it's higher or lower", with the parcel keeping its place. That can't always be done under rules 2, 3, 4 and 8, so those win. A new weight gets 422 `too_heavy` if it would put the cage over its cap, and 409 `sealed` once the cage is sealed or its truck is due. A parcel that's too heavy for its cage still has to be taken out and scanned again, and a sealed manifest keeps a misread weight. Is that what the depot wants?
+None.
 
 ## Rules that must always hold
 1. A parcel is never in two cages that haven't left, and gets into another after leaving only by being checked in, once for each trip.
@@ -31,6 +31,8 @@
 - A return can't be corrected or deleted.
 - A route has one departure a day, at the same local time, and it seals all of the route's open cages.
 - A correction to the weight that a parcel already has changes nothing, so it gets 200 even if its cage is sealed or has left.
+- A request with a bad body gets 400 even under a used key, which keeps its first answer.
+- A supervisor's keys are shared by all of their calls that take one. So a key that a refused release has used up gets `key_reused` on a route's change too, and the other way round.
 - A cage keeps the caps that it was opened with, and a correction is judged by those. A route's new caps are for the cages that it opens afterward.
 - A route's new departure time applies to the cages that are already open. If that time has passed today, they wait for tomorrow.
 - A cage that's sealed by its departure shows that time on its manifest, even if the service was down then.

@@ -14,6 +14,8 @@ The admin is added the first time that name is seen. To replace one who has left
 
 **To upgrade from a build without returns, stop its copies first.** One that went on serving would send trucks off without noting that their cages had left. The first start rewrites the table of parcels, which took 4 s for a million, and the old build won't start afterward.
 
+**To upgrade from a build that tried refused requests afresh,** stop its copies first too, or they'll go on doing that. The keys that it used stay used up, though a repeat under one may get 409 `key_reused` in place of its first answer. It kept no refusals but those of corrections, so a retry of any other that it refused counts as new.
+
 In another shell, log in, set up a route and a scanner, scan a parcel, and seal its cage:
 
     url=127.0.0.1:8080
@@ -62,12 +64,17 @@ Bodies are JSON, and a session's token or a scanner's key is sent as a bearer to
 
 - **A route's current cage** is its highest-numbered one, if that's open. If it's sealed, the next scan or move to the route opens a new one. Older open cages take no more parcels, but stay open until they're sealed, and their parcels can still be moved out, taken out, corrected or scanned again.
 - **A corrected weight** is the parcel's for the rest of that trip, in its view, its cage's totals and room, a move and the manifest. A second scan counts as a repeat only at that weight. Earlier returns keep theirs. A weight that would put the cage over its own cap gets `too_heavy`, so take that parcel out and scan it again, or make room. Once the cage is sealed or its truck is due, any weight but the one that it has gets `sealed`.
-- **A cage leaves** with its route's next departure, whoever sealed it. Its `left_at` is null until then. From then on it's a record of what went, and still shows the parcels that have come back. Just after a departure, a look at a cage, a route's cages or a parcel waits until that has been saved, usually for under half a second. After 5 s it shows things as they're stored.
+- **A cage leaves** with its route's next departure, whoever sealed it. Its `left_at` is null until then. From then on it's a record of what went, and still shows the parcels that have come back. Just after a departure, a look at a cage, its manifest or CSV, a route's cages or a parcel waits until that has been saved, usually for under half a second. After 5 s it shows things as they're stored.
 - **A parcel's view** has a `status`, which is `caged` (its cage hasn't left), `left`, `returned` or `held`. In the last two it's back, and its `grams`, `route` and `cage` are null. `returns` is oldest first, and each has a `reason`, a `returned_at`, and the `route`, `cage` and `grams` that it left with.
 - **A parcel that's back** is scanned like a new one, unless it's held (NOTES.md says when). If it's then taken out, it's back again, and not held. A move, a removal or a correction doesn't find it while it's back. Checking it in again changes nothing, and gets its view if the reason is the same as last time, or else `already_returned`.
 - **Removing a supervisor or an earlier admin stops every handheld that they added,** until it's given a new key. `GET /scanners` shows whose each is, in `added_by`. For someone who leaves on good terms, add `?keep_scanners=true`, and their scanners work until each is deleted. The default is `false`, and any other value gets 400.
 - **A refusal** has an `error`, and the depot's own also have a `code`. Those are 404 `unknown_route`, `unknown_cage` and `unknown_parcel`, 409 `already_caged`, `sealed`, `not_sealed`, `not_left`, `already_returned` and `held`, and 422 `too_heavy`.
-- **Sending again is safe.** The same scan or move gets the same cage, or `sealed` once that's sealed, and a second seal gets the same manifest. A scan of a parcel in an open cage with another route or weight gets `already_caged`. So that a late retry can't undo somebody's move, removal, correction or check-in, or act on the parcel's next trip, send an `idempotency-key` header, which corrections, check-ins and releases take too. For a day, a repeat under that key gets the first reply, even if the cage has since been sealed or the parcel moved, corrected or checked in. If the parcel has been taken out, a scan, a move or a correction gets 409 `already_done`. A request that was refused is tried afresh, except for a correction, which gets the same refusal until it's sent under a new key. A scanner that relies on `is_new_cage` must send a key, since a repeat without one gets `false` even if the first opened the cage.
+- **Sending again is safe.** The same scan or move gets the same cage, or `sealed` once that's sealed, and a second seal gets the same manifest. A scan of a parcel in an open cage with another route or weight gets `already_caged`. So that a late retry can't undo somebody's move, removal, correction or check-in, or act on the parcel's next trip, send a key. A scanner that relies on `is_new_cage` must send one, since a repeat without it gets `false` even if the first opened the cage.
+- **A key** goes in the `idempotency-key` header of a scan, a move, a removal, a correction, a check-in or a release.
+  - An acceptance uses it up for a day, and so does any of the depot's own refusals (404, 409 or 422). To try a refused request afresh, send it under a new key. A 400, a 401 or a failure that saved nothing leaves the key unused.
+  - A repeat is the same call with the same values, whatever their order, spacing or escapes. It changes nothing and gets the first answer, which says what happened then, and not where the parcel is now. Any other request under a used key gets 409 `key_reused`, and the key keeps its first answer.
+  - If the parcel has been taken out, a repeat of an accepted scan, move or correction gets 409 `already_done`. That lasts until the parcel is scanned afresh, and then the repeat gets its first reply again.
+  - A key counts only for the scanner or supervisor that sent it. **A handheld that's enrolled again is a new scanner, so it must drop its pending retries.**
 - **In the CSV,** a barcode's cell is exactly the barcode if it has only letters and digits, five or more digits in a row, and a letter other than `E` or `e`. Other barcodes, and route codes, may have a `'` before them, so that a spreadsheet won't change or run them. Most that have a digit do. The JSON never adds one, so a program should read that.
 - **A list** has up to 100 `items`. Pass its `next` as `?after=` for more.
 - **Sizes.** A barcode is 1 to 200 ASCII letters, digits and punctuation marks, and a route's code is 1 to 32 letters, digits, hyphens and underscores. A weight is 1 to 1,000,000,000 grams, and a count cap is 1 to 2,000.
@@ -93,6 +100,7 @@ The proofs are about what's done with the cages and parcels that a request has f
 
 **Proved of the steps that the server takes,** in src/main.stet, src/routes.stet and src/accounts.stet:
 - Before `update` changes a cage, its transaction has asked for the lock on that cage's route, then read the clock, and then checked whether the truck is due.
+- Before a request locks a parcel, its transaction has asked whether a key is used up, and been told that it isn't.
 - A scan, a move, a parcel's removal, a correction, a seal or a change to a route never sends a truck off before its `next_departure`.
 - A move takes its two locks in the order of the routes' codes.
 - Every call but `POST /login` and `GET /healthz` asks for a sign-in.
@@ -108,14 +116,14 @@ The proofs in those last two lists see which functions are called, and not what 
 - `update` checks the caps and the totals. That check is proved to accept just the cages that keep those two rules.
 - The database refuses a write that puts a parcel in two cages that haven't left, changes a sealed cage's parcels, reopens a cage, changes its caps or the time when it left, changes a manifest, or deletes a cage or a manifest. It also refuses one that checks in a parcel whose cage hasn't left, cages one again that's held or hasn't been checked in, deletes a return, or changes its reason or its time. That holds whoever sends it. It doesn't check the caps or the totals of a write from outside this program.
 
-The compiler refuses a write from any function of ours that isn't listed in src/main.stet. src/access.stet only lets a statement read cages, parcels and manifests, which leaves `update` to write them. The one exception is for a departure, which sets its cages' `left_at`.
+The compiler refuses a write from any function of ours that isn't listed in src/main.stet. src/access.stet only lets a statement read cages, parcels and manifests, which leaves `update` to write them. The one exception is for a departure, which sets its cages' `left_at`. The compiler also refuses a departure from anywhere but the job, a change to a route, and the transaction of its own that a request starts when it finds a truck due.
 
 **Only tested:**
 - **Finding things:** a route's newest cage, and a parcel's present trip, cage, status and returns.
-- **Requests:** that each makes the change that was asked for, with the barcode, weight and route that were sent; that a new cage gets its route's caps; that a valid request is accepted; and that a refused move leaves the parcel where it was.
+- **Requests:** that each makes the change that was asked for, with the barcode, weight and route that were sent; that a new cage gets its route's caps; that a valid request is accepted; and that a refused one leaves every parcel as it was, and opens no cage.
 - **Saving and showing:** loading and saving; that the locks make requests take turns; releases; the list of returns; the upgrade of cages that were already stored; and that replies, `is_new_cage` and the CSV show what was saved.
-- **Repeats:** that an accepted request or a refused correction does nothing when it's repeated under its key, and so undoes no later correction. REVIEWS.md has a case where one does.
-- **Departures:** working out when each truck leaves, that the background job sends it off then and no sooner, and that this seals its cages and sets their `left_at`. So it's only tested that nothing goes into or out of a cage once its truck is due. REVIEWS.md has a case where the seals come late.
+- **Repeats:** that an acceptance or a refusal uses up its sender's key for a day, that a repeat is recognized by its values, and what it's told. So it's only tested that a repeat changes nothing.
+- **Departures:** working out when each truck leaves, that the background job sends it off then and no sooner, and that this seals its cages and sets their `left_at`. So it's only tested that nothing goes into or out of a cage once its truck is due. The same goes for no refusal undoing or delaying a departure, and for a manifest waiting for one.
 - **Access:** what a scanner, a supervisor and the admin may each call, and that any of them can be shut out; that removing a person ends just their keys, even one that's being made, and is never half done; and that no key or password is stored, logged or shown to anyone else.
 
-The tests compare the server's replies with a plain model, one call at a time and in races. They also hold locks over a departure, write to the tables directly, and inject crashes and lost replies. test/shift.py races two real copies, fills the largest cage, corrects weights in it, and sends its parcels back and out again. That scans and departures keep their speed was measured by hand, with 1,500,000 past trips.
+The tests compare the server's replies with a plain model, one call at a time and in races. They also hold locks over a departure, write to the tables directly, and inject crashes and lost replies. test/shift.py races two real copies, fills the largest cage, corrects weights in it, and sends its parcels back and out again. It also sends trucks off while requests are being refused. That scans and departures keep their speed was measured by hand, with 1,500,000 past trips.
