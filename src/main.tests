@@ -15,125 +15,25 @@ import server/scenarios {
 }
 import server/test_db
 import server/two_worlds
+import ./database
+import ./scenes/helpers {
+  add_scanner, add_supervisor, body_or_refusal, check_in, contents_in, correct, first_truck,
+  get_ahead_of_job, go_round, hold_route, id_of, left_ats, listed_back, log_in, look_up, manifest,
+  manifest_in, move, outcome, pass_departure, password_of, put_route, queue_over_departure,
+  record_of, release, scan, scanner_names, scanner_with, seal, send_truck, state, stored_lines,
+  take_out, time_text, told, try_add_scanner, try_add_supervisor, try_change_password, try_log_in,
+  with_depot, with_key,
+}
 
 with scenarios
 
 // The test database accepts any client, so its password is empty.
 with Keys, KeyChecks = FakeKeys.with_keys([("DATABASE_URL", "".bytes)])
 
-fn password_of(name: Str) -> Text { "a long password for {name}" }
-
 const admin_settings: [Str] = ["ADMIN_NAME=admin", "ADMIN_PASSWORD=a long password for admin"]
 
-fn with_server(scene: fn()) {
+pub fn with_server(scene: fn()) {
   test_db.run(main, database.Migrations.steps, settings: admin_settings, scene)
-}
-
-fn try_log_in(name: Str, password: Str) -> Reply {
-  anonymous().post("/login", json.object().put("name", name).put("password", password).finish())
-}
-
-fn log_in(name: Str) -> TestClient {
-  as_user(name).with_login(try_log_in(name, password_of(name)))
-}
-
-fn try_add_supervisor(admin: TestClient, name: Str) -> Reply {
-  admin.post(
-    "/supervisors",
-    json.object().put("name", name).put("password", password_of(name)).finish(),
-  )
-}
-
-fn add_supervisor(admin: TestClient, name: Str) -> TestClient {
-  expect try_add_supervisor(admin, name).status() == 201
-  log_in(name)
-}
-
-fn try_change_password(supervisor: TestClient, new_password: Str) -> Reply {
-  body =
-    json.object().put("password", password_of(supervisor.name)).put("new_password", new_password)
-  supervisor.post("/password", body.finish())
-}
-
-fn try_add_scanner(supervisor: TestClient, name: Str, password: Str) -> Reply {
-  supervisor.post("/scanners", json.object().put("name", name).put("password", password).finish())
-}
-
-fn scanner_with(key: Str, name: Str) -> TestClient {
-  as_user(name).with_header("authorization", "Bearer {key}")
-}
-
-fn add_scanner(supervisor: TestClient, name: Str) -> TestClient {
-  scanner_with(try_add_scanner(supervisor, name, password_of(supervisor.name)).text_at("key"), name)
-}
-
-// A scene begins on 2027-03-01, just after 09:00 UTC.
-fn put_route(
-  client: TestClient,
-  code: Str,
-  max_grams: Int = 1_000,
-  max_parcels: Int = 3,
-  departure_time: Str = "18:00",
-  time_zone: Str = "UTC",
-) -> Reply {
-  body = json.object()
-    .put("max_grams", max_grams)
-    .put("max_parcels", max_parcels)
-    .put("departure_time", departure_time)
-    .put("time_zone", time_zone)
-  client.put("/routes/{code}", body.finish())
-}
-
-// The route "north" has caps of 1,000 grams and 3 parcels, and so does "south".
-fn with_depot(scene: fn(TestClient)) {
-  with_server(() => {
-    admin = log_in("admin")
-    for code in ["north", "south"] { expect put_route(admin, code).status() == 200 }
-    scene(admin)
-  })
-}
-
-fn scan(client: TestClient, barcode: Str, grams: Int, route: Str = "north") -> Reply {
-  body = json.object().put("barcode", barcode).put("grams", grams).put("route", route)
-  client.post("/scans", body.finish())
-}
-
-fn move(client: TestClient, barcode: Str, route: Str) -> Reply {
-  client.post("/moves", json.object().put("barcode", barcode).put("route", route).finish())
-}
-
-fn take_out(client: TestClient, barcode: Str) -> Reply {
-  client.post("/removals", json.object().put("barcode", barcode).finish())
-}
-
-fn correct(client: TestClient, barcode: Str, grams: Int) -> Reply {
-  client.post("/weights", json.object().put("barcode", barcode).put("grams", grams).finish())
-}
-
-fn check_in(client: TestClient, barcode: Str, reason: Str = "not_home") -> Reply {
-  client.post("/returns", json.object().put("barcode", barcode).put("reason", reason).finish())
-}
-
-fn release(client: TestClient, barcode: Str) -> Reply {
-  client.post("/releases", json.object().put("barcode", barcode).finish())
-}
-
-fn look_up(client: TestClient, barcode: Str) -> Reply {
-  client.get("/parcels?barcode={barcode.percent_encode()}")
-}
-
-fn seal(client: TestClient, number: Int, route: Str = "north") -> Reply {
-  client.post("/routes/{route}/cages/{number}/seal", "")
-}
-
-fn manifest(client: TestClient, number: Int, route: Str = "north") -> Reply {
-  client.get("/routes/{route}/cages/{number}/manifest")
-}
-
-// Describes a reply about a parcel, as in "north 2" or "409 already_caged".
-fn outcome(reply: Reply) -> Text {
-  if reply.status() != 200 { return "{reply.status()} {reply.text_at("code")}" }
-  "{reply.text_at("route")} {reply.int_at("cage")}"
 }
 
 // ## Routes
@@ -435,12 +335,6 @@ test "no sorter is sent to a sealed cage" {
   })
 }
 
-// Like `outcome`, and adds ", new" if the sorter is told to fetch an empty cage.
-fn told(reply: Reply) -> Text {
-  is_new_cage = reply.status() == 200 and reply.json_at("is_new_cage") == "true"
-  if is_new_cage { "{outcome(reply)}, new" } else { outcome(reply) }
-}
-
 test "no sorter is sent back to a cage that was wheeled away" {
   with_depot(admin => {
     _ = put_route(admin, "old", max_grams: 10_000, max_parcels: 10)
@@ -642,13 +536,6 @@ test "a request that gets in ahead of the job finds that the truck has left" {
 // The two routes' codes decide which is locked first, so this moves a parcel each way.
 fn either_way() -> (Text, Text) { each(("north", "south"), ("south", "north")) }
 
-// Moves the clock past 18:00, and makes sure that the job hasn't noticed yet.
-fn get_ahead_of_job() {
-  sealed = test_db.rows("select cage from manifest").size
-  move_clock(9h)
-  expect test_db.rows("select cage from manifest").size == sealed
-}
-
 test "a move or a scan ahead of the job can't take a parcel off a truck that has left" {
   (from, to) = either_way()
   with_depot(admin => {
@@ -702,36 +589,6 @@ test "however a request about a due truck is answered, the departure has been sa
     // The truck isn't the request's doing, so a refusal mustn't say that part of it was done.
     expect not reply.contains("x-partly-done")
   })
-}
-
-fn hold_route(code: Str, meanwhile: fn()) {
-  with db.Pool = db.new_pool(), db.Db = test_db.of_scene() {
-    db.transaction_no_retry(tx => {
-      _ = tx.find_for_update<routes.Route>(access.routes(), code)
-      meanwhile()
-    })
-  }
-}
-
-// Holds the route's lock from before 18:00 until after it, as a slow change would. Meanwhile it
-// calls `request` with each index, a little apart, so that they queue in that order.
-fn queue_over_departure(
-  code: Str,
-  count: Size,
-  request: concurrent fn(Int) -> Reply,
-) -> List<Reply> {
-  (_, replies) = tasks.all(
-    () => hold_route(code, () => {
-      _ = tasks.sleep(500ms * (count + 1))
-      move_clock(9h)
-    }),
-    () => tasks.map_index(count, i => {
-      _ = tasks.sleep(500ms * (i + 1))
-      request(i)
-    }),
-  )
-
-  replies
 }
 
 test "a move that waits for a lock until its truck has left is refused" {
@@ -818,20 +675,6 @@ test "a departure that passes while the server is off seals its cages afterward"
     expect consistently(3s, () => manifest(admin, 2).status() == 409)
   })
 }
-
-// Returns the `left_at` of each of the route's cages, oldest first, or "null".
-fn left_ats(client: TestClient, route: Str = "north") -> List<Text> {
-  listed = client.get("/routes/{route}/cages")
-  times = List.filled_by(listed.int_at("items.size"), i => {
-    shown = client.get("/routes/{route}/cages/{listed.int_at("items.{i}.cage")}").json_at("left_at")
-    expect shown == listed.json_at("items.{i}.left_at")
-    shown.replace(`"`, "")
-  })
-
-  times.reversed()
-}
-
-const first_truck = "2027-03-01T18:00:00.000Z"
 
 test "a cage leaves with its route's next truck, whoever sealed it, and only once" {
   with_depot(admin => {
@@ -964,32 +807,6 @@ test "of the cages already stored, those that a departure sealed left then, and 
 
 // ## Returns
 
-// Describes a parcel's view, as in "returned after not_home north 1 400", or else the refusal.
-fn state(reply: Reply) -> Text {
-  if reply.status() != 200 { return outcome(reply) }
-  var text = reply.text_at("status")
-  if ["route", "cage", "grams"].any(field => reply.json_at(field) != "null") {
-    text.add(" in {outcome(reply)} {reply.int_at("grams")}")
-  }
-
-  for i in 0..reply.int_at("returns.size") {
-    at = "returns.{i}"
-    text.add(if i == 0 { " after " } else { ", " })
-    text.add("{reply.text_at("{at}.reason")} {reply.text_at("{at}.route")}")
-    text.add(" {reply.int_at("{at}.cage")} {reply.int_at("{at}.grams")}")
-  }
-
-  text
-}
-
-// Sets the route's departure a moment ahead, lets that pass, and returns its time.
-fn send_truck(client: TestClient, code: Str = "north", max_grams: Int = 1_000) -> Text {
-  soon = "{Clock.now() + 2s}"[11..19]
-  leaves_at = put_route(client, code, max_grams, departure_time: soon).text_at("next_departure")
-  move_clock(2s)
-  leaves_at
-}
-
 test "a parcel is checked in once its cage has left, and is then in no cage" {
   with_depot(admin => {
     scanner = add_scanner(admin, "dock 1")
@@ -1034,13 +851,6 @@ test "a parcel that's looked up or checked in ahead of the job has left" {
   })
 }
 
-// All that a supervisor can see of a sealed cage.
-fn record_of(admin: TestClient, number: Int, route: Str = "north") -> List<Text> {
-  ["", "/manifest", "/manifest.csv"].map(
-    end => admin.get("/routes/{route}/cages/{number}{end}").body
-  )
-}
-
 test "a parcel that's back goes out like a new one, and its old cage still shows it" {
   with_depot(admin => {
     for barcode in ["a", "b"] { _ = scan(admin, barcode, 400) }
@@ -1081,10 +891,6 @@ test "a parcel can be moved to the route whose newest cage it left in" {
   })
 }
 
-fn with_key(client: TestClient, key: Str) -> TestClient {
-  client.with_header("idempotency-key", key)
-}
-
 test "a scan or a check-in that's sent again under its key does nothing, on any later trip" {
   with_depot(admin => {
     scanned = scan(with_key(admin, "first scan"), "a", 100)
@@ -1104,13 +910,6 @@ test "a scan or a check-in that's sent again under its key does nothing, on any 
     expect check_in(with_key(admin, "return"), "a").body == back.body
     expect state(look_up(admin, "a")) == "left in north 2 100 after not_home north 1 100"
   })
-}
-
-// Scans a parcel that's new or back, sends its truck, and checks it in. Returns its status.
-fn go_round(admin: TestClient, barcode: Str, reason: Str) -> Text {
-  expect scan(admin, barcode, 100).status() == 200
-  _ = send_truck(admin)
-  check_in(admin, barcode, reason).text_at("status")
 }
 
 test "a held parcel goes into no cage until a supervisor releases it" {
@@ -1173,21 +972,6 @@ test "a release of a parcel that isn't held does nothing, then or when it's sent
     expect release(with_key(admin, "release"), "a").body == released.body
     expect look_up(admin, "a").text_at("status") == "held"
   })
-}
-
-// Reads the list of returns two at a time, and checks that each entry is that parcel's view.
-fn listed_back(client: TestClient, status: Str = "") -> List<Text> {
-  var barcodes = List<Text>(), after = ""
-  loop {
-    page = client.get("/returns?limit=2&status={status}&after={after}")
-    for i in 0..page.int_at("items.size") {
-      barcode = page.text_at("items.{i}.barcode")
-      expect page.json_at("items.{i}") == look_up(client, barcode).body
-      barcodes.push(barcode)
-    }
-
-    after = json.parse(page.body).at("next").opt_text() else return barcodes
-  }
 }
 
 test "the parcels that are back are listed by their latest return" {
@@ -1862,22 +1646,8 @@ fn start_with_admin(name: Str) -> TestClient {
   log_in(name)
 }
 
-fn id_of(admin: TestClient, name: Str) -> Text {
-  listed = admin.get("/supervisors")
-  for i in 0..listed.int_at("items.size") {
-    if listed.text_at("items.{i}.name") == name { return listed.text_at("items.{i}.id") }
-  }
-
-  panic("{name} is listed")
-}
-
 fn remove_supervisor(admin: TestClient, name: Str, query: Str = "") -> Reply {
   admin.delete("/supervisors/{id_of(admin, name)}{query}")
-}
-
-fn scanner_names(supervisor: TestClient) -> List<Text> {
-  listed = supervisor.get("/scanners")
-  List.filled_by(listed.int_at("items.size"), i => listed.text_at("items.{i}.name"))
 }
 
 test "a removed supervisor's scanners can't take a parcel out" {
@@ -1941,6 +1711,7 @@ test "a new admin can remove the last one, and not the other way round" {
 }
 
 type Staffing = new_admin | new_supervisor | new_scanner | restart_under_first_name
+
 type History = List<Staffing> where it.size <= 5
 
 test "whoever runs the server can shut out everyone who was ever let in" (history: History) {
@@ -1975,7 +1746,9 @@ test "whoever runs the server can shut out everyone who was ever let in" (histor
 }
 
 type Person = admin | ann | bo
+
 type Keeping = unsaid | no | yes
+
 type Turnover = add_scanner(Person) | remove(Person, Keeping)
 
 table query_for(keeping: Keeping) -> Str {
@@ -2238,11 +2011,6 @@ test "whatever fails, a supervisor and their scanners go together or not at all"
   })
 }
 
-fn pass_departure() {
-  move_clock(9h)
-  wait(3s)
-}
-
 // Without `replay`, `simulate` chooses the faults.
 fn depart_with_faults(replay: Str? = none) {
   with_depot(admin => {
@@ -2358,9 +2126,13 @@ test "no sequence of requests gets a 500" (seed: request_search.Seed) {
 // It's written from SPEC.md and NOTES.md, and calls nothing of the server's.
 
 type Code = north | south
+
 type Label = a | b | c | d | e | f | g | h
+
 type Hundreds = Int where 1 <= it <= 11
+
 type Few = Int where 1 <= it <= 3
+
 type Why = not_home | missed_truck | refused | bad_address | damaged
 
 type Step =
@@ -2379,6 +2151,7 @@ type Step =
 type Steps = List<Step> where it.size <= 24
 
 data ModelRoute { max_grams: Int, max_parcels: Int, departure_hour: Int }
+
 data ModelSeal { by: Text, at: Text }
 
 data ModelCage {
@@ -2403,7 +2176,9 @@ data Model {
 }
 
 fn ModelCage.grams(self) -> Int { @parcels.sum(parcel => parcel.1) }
+
 fn ModelCage.name(self) -> Text { "{@route} {@number}" }
+
 fn ModelCage.is_sealed(self) -> Bool { @seal is not none }
 
 fn ModelCage.directions(self, label: Label, grams: Int, is_new_cage: Bool) -> Text {
@@ -2429,12 +2204,9 @@ fn ModelCage.manifest(self) -> Text {
   "{@contents()}, sealed by {seal.by} at {seal.at}"
 }
 
-// Times are compared as far as the tens of minutes, since a scene's own steps take a little while.
 fn Model.time(self, tens_of_minutes: Int) -> Text {
   time_text("{Moment.from_seconds(1_803_859_200) + 1h * @hour + 10m * tens_of_minutes}")
 }
-
-fn time_text(rfc_3339: Str) -> Text { rfc_3339.first_bytes(15) }
 
 // Returns the index of the parcel's cage, and the parcel's weight.
 fn Model.find(self, label: Label) -> (Int, Int)? {
@@ -2609,16 +2381,6 @@ fn Model.lines(self) -> List<Text> {
   lines.sorted()
 }
 
-fn stored_lines() -> List<Text> {
-  rows = test_db.rows("""
-    select concat_ws(' ', route, cage, 'has', barcode, 'of', grams) from parcel
-    union all
-    select concat_ws(' ', route, cage, 'lists', parcel_count, 'of', total_grams) from manifest
-    """)
-
-  rows.map(cells => cells[0] else panic("concat_ws is never null")).sorted()
-}
-
 // Returns what `shown_lines` should.
 fn Model.shown_lines(self) -> List<Text> {
   var lines = Label.all.map(label => @state(label))
@@ -2660,21 +2422,6 @@ fn shown_lines(client: TestClient) -> List<Text> {
   }
 
   lines
-}
-
-fn contents_in(reply: Reply) -> Text {
-  totals = "{reply.int_at("parcel_count")} of {reply.int_at("total_grams")}"
-  "{outcome(reply)} has {totals}: {reply.json_at("parcels")}"
-}
-
-fn manifest_in(reply: Reply) -> Text {
-  if reply.status() != 200 { return outcome(reply) }
-  sealed_at = time_text(reply.text_at("sealed_at"))
-  "{contents_in(reply)}, sealed by {reply.text_at("sealed_by")} at {sealed_at}"
-}
-
-fn body_or_refusal(reply: Reply) -> Text {
-  if reply.status() == 200 { reply.body } else { outcome(reply) }
 }
 
 fn send(client: TestClient, step: Step) -> Text {
@@ -2822,6 +2569,7 @@ test "so do calls about a parcel that has left and one that's held" (callers: [[
 // ## The model, with keys
 
 type Sender = admin | ann
+
 type KeyName = k1 | k2 | k3 | k4 | k5 | k6
 
 type AboutParcel = Racing where it is not :seal(_, _) | :set_route(_, _, _, _)
