@@ -1,8 +1,6 @@
 // These tests run the real server beside an empty database, on a simulated network and clock.
-import concurrency_check
 import csv
 import json
-import keys { FakeKeys }
 import sql
 import tasks
 import time
@@ -21,14 +19,12 @@ import ./scenes/helpers {
   get_ahead_of_job, go_round, hold_route, id_of, left_ats, listed_back, log_in, look_up, manifest,
   manifest_in, move, outcome, pass_departure, password_of, put_route, queue_over_departure,
   record_of, release, scan, scanner_names, scanner_with, seal, send_truck, state, stored_lines,
-  take_out, time_text, told, try_add_scanner, try_add_supervisor, try_change_password, try_log_in,
-  with_depot, with_key,
+  take_out, told, try_add_scanner, try_add_supervisor, try_change_password, try_log_in, with_depot,
+  with_key,
 }
+import ./scenes/steps { Few, Hundreds, Step, send }
 
-with scenarios
-
-// The test database accepts any client, so its password is empty.
-with Keys, KeyChecks = FakeKeys.with_keys([("DATABASE_URL", "".bytes)])
+with main
 
 const admin_settings: [Str] = ["ADMIN_NAME=admin", "ADMIN_PASSWORD=a long password for admin"]
 
@@ -2120,521 +2116,4 @@ test "each route lets in only those whom it's for" {
 test "no sequence of requests gets a 500" (seed: request_search.Seed) {
   set_time_limit(5m)
   request_search.run(with_server, seed, set_up_shift)
-}
-
-// ## A plain model
-// It's written from SPEC.md and NOTES.md, and calls nothing of the server's.
-
-type Code = north | south
-
-type Label = a | b | c | d | e | f | g | h
-
-type Hundreds = Int where 1 <= it <= 11
-
-type Few = Int where 1 <= it <= 3
-
-type Why = not_home | missed_truck | refused | bad_address | damaged
-
-type Step =
-  | scan(Label, Hundreds, Code)
-  | move(Label, Code)
-  | take_out(Label)
-  | correct(Label, Hundreds)
-  | check_in(Label, Why)
-  | release(Label)
-  | seal(Code, Few)
-  // Its truck leaves that many hours after 9:30.
-  | set_route(Code, Hundreds, Few, leaves_after: Few)
-  | pass_hours(Few)  // The step after this one gets in ahead of the job.
-  | pass_day
-
-type Steps = List<Step> where it.size <= 24
-
-data ModelRoute { max_grams: Int, max_parcels: Int, departure_hour: Int }
-
-data ModelSeal { by: Text, at: Text }
-
-data ModelCage {
-  route: Code,
-  number: Int,
-  max_grams: Int,
-  max_parcels: Int,
-  seal: ModelSeal? = none,
-  left_at: Text? = none,
-  parcels: List<(Label, Int)> = [],
-}
-
-// `cage` is the index of the one that it left in.
-data ModelReturn { label: Label, why: Why, cage: Int, grams: Int }
-
-data Model {
-  routes: Map<Code, ModelRoute> = Map(),
-  cages: List<ModelCage> = [],
-  returns: List<ModelReturn> = [],
-  held: Set<Label> = Set(),
-  hour: Int = 9,  // Counted from the start of 2027-03-01.
-}
-
-fn ModelCage.grams(self) -> Int { @parcels.sum(parcel => parcel.1) }
-
-fn ModelCage.name(self) -> Text { "{@route} {@number}" }
-
-fn ModelCage.is_sealed(self) -> Bool { @seal is not none }
-
-fn ModelCage.directions(self, label: Label, grams: Int, is_new_cage: Bool) -> Text {
-  json.object()
-    .put("barcode", label.name)
-    .put("grams", grams)
-    .put("route", @route.name)
-    .put("cage", @number)
-    .put("is_new_cage", is_new_cage)
-    .finish()
-}
-
-fn ModelCage.contents(self) -> Text {
-  lines = @parcels.sorted_by(parcel => parcel.0.name).map(((label, grams)) => {
-    json.object().put("barcode", label.name).put("grams", grams).finish()
-  })
-
-  "{@name()} has {@parcels.size} of {@grams()}: [{lines.join(",")}]"
-}
-
-fn ModelCage.manifest(self) -> Text {
-  seal = @seal else return "409 not_sealed"
-  "{@contents()}, sealed by {seal.by} at {seal.at}"
-}
-
-fn Model.time(self, tens_of_minutes: Int) -> Text {
-  time_text("{Moment.from_seconds(1_803_859_200) + 1h * @hour + 10m * tens_of_minutes}")
-}
-
-// Returns the index of the parcel's cage, and the parcel's weight.
-fn Model.find(self, label: Label) -> (Int, Int)? {
-  for index, cage in @cages {
-    if @returns.any(back => back.label == label and back.cage == index) { continue }
-    for (held, grams) in cage.parcels {
-      if held == label { return (index, grams) }
-    }
-  }
-
-  none
-}
-
-// Returns what `state` should say of the parcel's view.
-fn Model.state(self, label: Label) -> Text {
-  past = @returns
-    .filter(back => back.label == label)
-    .map(back => "{back.why} {@cages[back.cage].name()} {back.grams}")
-  history = if past.is_empty() { "" } else { " after {past.join(", ")}" }
-  if @find(label) is some((index, grams)) {
-    cage = @cages[index]
-    return "{if cage.left_at is none { "caged" } else { "left" }} in {cage.name()} {grams}{history}"
-  }
-
-  if past.is_empty() { return "404 unknown_parcel" }
-  "{if @held.has(label) { "held" } else { "returned" }}{history}"
-}
-
-fn Model.check_in(edit self, label: Label, why: Why) -> Text {
-  (cage, grams) = @find(label) else {
-    latest = @returns.last_where(back => back.label == label) else return "404 unknown_parcel"
-    return if latest.why == why { @state(label) } else { "409 already_returned" }
-  }
-
-  if @cages[cage].left_at is none { return "409 not_left" }
-  @returns.push(ModelReturn { label, why, cage, grams })
-  times = @returns.count(back => back.label == label and back.why == why)
-  if why is :refused | :bad_address | :damaged or (why is :not_home and times >= 3) {
-    @held.add(label)
-  }
-
-  @state(label)
-}
-
-// The parcels that are back, in the order of their latest returns.
-fn Model.back(self) -> List<Label> {
-  var labels = List<Label>()
-  for back in @returns {
-    labels.retain(label => label != back.label)
-    if @find(back.label) is none { labels.push(back.label) }
-  }
-
-  labels
-}
-
-fn Model.add(edit self, label: Label, grams: Int, route: Code) -> Text? {
-  if @cages.find_last_where(cage => cage.route == route) is some(index) {
-    edit cage = @cages[index]
-    fits = cage.grams() + grams <= cage.max_grams and cage.parcels.size + 1 <= cage.max_parcels
-    if fits and not cage.is_sealed() {
-      cage.parcels.push((label, grams))
-      return cage.directions(label, grams, is_new_cage: false)
-    }
-  }
-
-  ModelRoute { max_grams, max_parcels, .. } = @routes[route]
-  if grams > max_grams { return none }
-  number = @cages.count(cage => cage.route == route) + 1
-  opened = ModelCage { route, number, max_grams, max_parcels, parcels: [(label, grams)] }
-  @cages.push(opened)
-  opened.directions(label, grams, is_new_cage: true)
-}
-
-fn Model.correct(edit self, label: Label, grams: Int) -> Text {
-  (index, was) = @find(label) else return "404 unknown_parcel"
-  cage = @cages[index]
-  parcels = cage.parcels.map(parcel => if parcel.0 == label { (label, grams) } else { parcel })
-  corrected = ModelCage { ..cage, parcels }
-  if cage.is_sealed() and grams != was { return "409 sealed" }
-  if corrected.grams() > cage.max_grams { return "422 too_heavy" }
-  @cages[index] = corrected
-  @cages[index].directions(label, grams, is_new_cage: false)
-}
-
-// Every truck leaves at half past.
-fn Model.pass_hours(edit self, hours: Int) -> Text {
-  for _ in 0..hours {
-    seal = ModelSeal { by: "departure", at: @time(3) }
-    for edit cage in @cages {
-      if @routes[cage.route].departure_hour != @hour % 24 { continue }
-      if not cage.is_sealed() { cage.seal = seal }
-      if cage.left_at is none { cage.left_at = seal.at }
-    }
-
-    @hour += 1
-  }
-
-  "done"
-}
-
-// Returns what `send` should.
-fn Model.apply(edit self, step: Step) -> Text {
-  match step {
-    :scan(label, hundreds, route) => {
-      if @held.has(label) { return "409 held" }
-      (index, grams) =
-        @find(label) else return @add(label, hundreds * 100, route) else "422 too_heavy"
-      cage = @cages[index]
-      if cage.is_sealed() { return "409 sealed" }
-      if cage.route == route and grams == hundreds * 100 {
-        cage.directions(label, grams, is_new_cage: false)
-      } else {
-        "409 already_caged"
-      }
-    }
-    :move(label, route) => {
-      (index, grams) = @find(label) else return "404 unknown_parcel"
-      if @cages[index].is_sealed() { return "409 sealed" }
-      if @cages[index].route == route {
-        return @cages[index].directions(label, grams, is_new_cage: false)
-      }
-
-      directions = @add(label, grams, route) else return "422 too_heavy"
-      @cages[index].parcels.retain(parcel => parcel.0 != label)
-      directions
-    }
-    :take_out(label) => {
-      (index, _) = @find(label) else return "404 unknown_parcel"
-      if @cages[index].is_sealed() { return "409 sealed" }
-      @cages[index].parcels.retain(parcel => parcel.0 != label)
-      "done"
-    }
-    :correct(label, hundreds) => @correct(label, hundreds * 100)
-    :check_in(label, why) => @check_in(label, why)
-    :release(label) => {
-      _ = @held.swap_remove(label)
-      @state(label)
-    }
-    :seal(route, number) => {
-      index = @cages.find_where(cage => cage.route == route and cage.number == number)
-        else return "404 unknown_cage"
-      if not @cages[index].is_sealed() {
-        @cages[index].seal = ModelSeal { by: "supervisor", at: @time(0) }
-      }
-
-      @cages[index].manifest()
-    }
-    :set_route(route, hundreds, count, leaves_after) => {
-      @routes[route] = ModelRoute {
-        max_grams: hundreds * 100,
-        max_parcels: count,
-        departure_hour: 9 + leaves_after,
-      }
-
-      "done"
-    }
-    :pass_hours(hours) => @pass_hours(hours)
-    :pass_day => @pass_hours(24)
-  }
-}
-
-// A line for each parcel and each manifest, as `stored_lines` gives them.
-fn Model.lines(self) -> List<Text> {
-  var lines = List<Text>()
-  for cage in @cages {
-    for (label, grams) in cage.parcels { lines.push("{cage.name()} has {label} of {grams}") }
-    if cage.is_sealed() {
-      lines.push("{cage.name()} lists {cage.parcels.size} of {cage.grams()}")
-    }
-  }
-
-  lines.sorted()
-}
-
-// Returns what `shown_lines` should.
-fn Model.shown_lines(self) -> List<Text> {
-  var lines = Label.all.map(label => @state(label))
-  lines.append(@back().map(label => "{label} is back"))
-  lines.append(@back().filter(label => @held.has(label)).map(label => "{label} is held"))
-  for route in Code.all {
-    for cage in @cages.filter(cage => cage.route == route).reversed() {
-      lines.push(
-        "{cage.contents()}, up to {cage.max_parcels} of {cage.max_grams}, {cage.is_sealed()}"
-      )
-      lines.push(cage.left_at else "null")
-      lines.push(cage.manifest())
-    }
-  }
-
-  lines
-}
-
-// Looks up every parcel, cage and manifest.
-fn shown_lines(client: TestClient) -> List<Text> {
-  var lines = Label.all.map(label => {
-    found = look_up(client, label.name)
-    expect found.status() != 200 or found.text_at("barcode") == label.name
-    state(found)
-  })
-
-  lines.append(listed_back(client).map(barcode => "{barcode} is back"))
-  lines.append(listed_back(client, "held").map(barcode => "{barcode} is held"))
-  for route in Code.all {
-    listed = client.get("/routes/{route}/cages")
-    for i in 0..listed.int_at("items.size") {
-      number = listed.int_at("items.{i}.cage")
-      cage = client.get("/routes/{route}/cages/{number}")
-      caps = "{cage.int_at("max_parcels")} of {cage.int_at("max_grams")}"
-      lines.push("{contents_in(cage)}, up to {caps}, {cage.json_at("is_sealed")}")
-      lines.push(time_text(cage.json_at("left_at").replace(`"`, "")))
-      lines.push(manifest_in(manifest(client, number, route.name)))
-    }
-  }
-
-  lines
-}
-
-fn send(client: TestClient, step: Step) -> Text {
-  match step {
-    :scan(label, hundreds, route) =>
-      body_or_refusal(scan(client, label.name, hundreds * 100, route.name))
-    :move(label, route) => body_or_refusal(move(client, label.name, route.name))
-    :take_out(label) => {
-      reply = take_out(client, label.name)
-      if reply.status() == 204 { "done" } else { outcome(reply) }
-    }
-    :correct(label, hundreds) => body_or_refusal(correct(client, label.name, hundreds * 100))
-    :check_in(label, why) => state(check_in(client, label.name, why.name))
-    :release(label) => state(release(client, label.name))
-    :seal(route, number) => manifest_in(seal(client, number, route.name))
-    :set_route(route, hundreds, count, leaves_after) => {
-      expect put_route(client, route.name, hundreds * 100, count, "{9 + leaves_after}:30").status()
-        == 200
-      "done"
-    }
-    :pass_hours(hours) => {
-      move_clock(1h * hours)
-      "done"
-    }
-    :pass_day => {
-      move_clock(day)
-      wait(3s)
-      "done"
-    }
-  }
-}
-
-// This sets trucks that leave at different times, and puts parcels in three cages, so that most
-// steps have something to act on.
-const opening: [Step] = [
-  :set_route(:north, 10, 3, 2),
-  :set_route(:south, 10, 3, 1),
-  :scan(:a, 6, :north),
-  :scan(:b, 5, :north),
-  :scan(:c, 2, :south),
-]
-
-fn compare_with_model(steps: [Step]) {
-  with_depot(admin => {
-    var model = Model {}, is_job_behind = false
-    for step in opening + steps {
-      expect send(admin, step) == model.apply(step)
-      if step is :pass_hours(_) {
-        is_job_behind = true
-        continue
-      }
-
-      if replace(edit is_job_behind, false) { wait(3s) }
-      expect stored_lines() == model.lines()
-    }
-
-    if is_job_behind { wait(3s) }
-    expect shown_lines(admin) == model.shown_lines()
-  })
-}
-
-test "the server agrees with a plain list of cages" (steps: Steps) {
-  set_time_limit(5m)
-  compare_with_model(steps)
-}
-
-// Only two labels, so that callers often want the same parcel or the same cage.
-type Racing = Step
-  where match it {
-    :scan(label, _, _) | :move(label, _) | :take_out(label) => label is :a | :d
-    :correct(label, _) | :check_in(label, _) | :release(label) => label is :a | :d
-    :seal(_, _) | :set_route(_, _, _, _) => true
-    :pass_hours(_) | :pass_day => false
-  }
-
-// With no step, this looks at everything.
-fn record_call(client: TestClient, step: Step?) -> concurrency_check.Call<Step?, Text> {
-  concurrency_check.call(step, concurrency_check.Timing {}, _ => {
-    send(client, step else return shown_lines(client).join("\n"))
-  })
-}
-
-fn Model.explains(edit self, call: concurrency_check.Call<Step?, Text>) -> Bool {
-  step = call.request else return call.result == @shown_lines().join("\n")
-  call.result == @apply(step)
-}
-
-// Steps that are drawn freely seldom take a parcel round twice. Each of these days has a scan, a
-// truck and a check-in of the parcel "a", with drawn steps between them.
-data Round {
-  route: Code,
-  before_truck: Racing?,
-  after_truck: Racing?,
-  why: Why?,  // Most often it's not_home.
-  is_released: Bool,
-}
-
-fn Round.steps(self) -> List<Step> {
-  steps: [Step?] = [
-    :scan(:a, 3, @route),
-    @before_truck,
-    :pass_day,
-    @after_truck,
-    :check_in(:a, @why else :not_home),
-    if @is_released { :release(:a) } else { none },
-  ]
-
-  steps.filter_map(step => step)
-}
-
-test "the server agrees with the model over a parcel's many trips" (rounds: [Round; 6]) {
-  set_time_limit(5m)
-  compare_with_model(rounds.flat_map(round => round.steps()))
-}
-
-fn race_with_model(before: [Step], callers: [[Racing; 3]; 3]) {
-  with_depot(admin => {
-    var model = Model {}
-    for step in opening + before { expect send(admin, step) == model.apply(step) }
-
-    // Each begins with a parcel of its own, and they can't all fit in the current cage.
-    first: [Step] = [:scan(:f, 4, :north), :scan(:g, 4, :north), :scan(:h, 4, :north)]
-    var by_caller = tasks.map_index(3, i => {
-      steps: [Step] = [first[i], callers[i][0], callers[i][1], callers[i][2]]
-      steps.map(step => record_call(admin, step))
-    })
-
-    by_caller.push([record_call(admin, none)])
-    calls = concurrency_check.merge(by_caller)
-    expect calls.all(call => call.result is not none)
-    expect concurrency_check.find_violation(model, calls, Model.explains) is none
-  })
-}
-
-test "calls that overlap do what they would have in some order" (callers: [[Racing; 3]; 3]) {
-  set_time_limit(5m)
-  race_with_model([], callers)
-}
-
-test "so do calls about a parcel that has left and one that's held" (callers: [[Racing; 3]; 3]) {
-  set_time_limit(5m)
-  race_with_model([:scan(:d, 1, :north), :pass_day, :check_in(:d, :refused)], callers)
-}
-
-// ## The model, with keys
-
-type Sender = admin | ann
-
-type KeyName = k1 | k2 | k3 | k4 | k5 | k6
-
-type AboutParcel = Racing where it is not :seal(_, _) | :set_route(_, _, _, _)
-
-data KeyedStep { sender: Sender, key: KeyName, step: AboutParcel }
-
-// `answer` is repeated while the parcel has at least `trips` on record.
-data UsedKey { step: Step, answer: Text, trips: Int, hour: Int }
-
-data KeyedModel { depot: Model = Model {}, used: Map<(Sender, KeyName), UsedKey> = Map() }
-
-// Counts the trips of the parcel that a step is about. One that's taken out loses that trip.
-fn Model.trips_for(self, step: Step) -> Int {
-  :scan(label, _, _)
-    | :move(label, _)
-    | :take_out(label)
-    | :correct(label, _)
-    | :check_in(label, _)
-    | :release(label) = step else panic("it's about a parcel")
-  @cages.count(cage => cage.parcels.any(parcel => parcel.0 == label))
-}
-
-fn KeyedModel.apply(edit self, keyed: KeyedStep) -> Text {
-  KeyedStep { sender, key, step } = keyed
-  if @used.get((sender, key)) is some(first) and @depot.hour < first.hour + 24 {
-    if first.step != step { return "409 key_reused" }
-    return if @depot.trips_for(step) < first.trips { "409 already_done" } else { first.answer }
-  }
-
-  answer = @depot.apply(step)
-  trips = match step {
-    _ if answer.starts_with("4") => 0
-    :take_out(_) => 0
-    :check_in(_, _) | :release(_) => 1
-    else => @depot.trips_for(step)
-  }
-
-  @used[(sender, key)] = UsedKey { step, answer, trips, hour: @depot.hour }
-  answer
-}
-
-data Turn { keyed: KeyedStep, then_unkeyed: Racing, then_hours: Few? }
-
-// Every keyed request is sent again after each later turn. Half a day passes twice, so that the
-// earliest keys run out.
-test "a request under a used key changes nothing, whatever has happened since" (turns: [Turn; 10]) {
-  set_time_limit(5m)
-  with_depot(admin => {
-    ann = add_supervisor(admin, "ann")
-    var model = KeyedModel {}
-    for step in opening { expect send(admin, step) == model.depot.apply(step) }
-    for i, turn in turns {
-      for keyed in turns[..i + 1].map(earlier => earlier.keyed) {
-        client = with_key(if keyed.sender is :ann { ann } else { admin }, keyed.key.name)
-        expect send(client, keyed.step) == model.apply(keyed)
-      }
-
-      expect stored_lines() == model.depot.lines()
-      expect send(admin, turn.then_unkeyed) == model.depot.apply(turn.then_unkeyed)
-      hours = if i is 5 | 7 { 12 } else { turn.then_hours else 0 }
-      move_clock(1h * hours)
-      wait(3s)
-      _ = model.depot.pass_hours(hours)
-    }
-
-    expect shown_lines(admin) == model.depot.shown_lines()
-  })
 }
