@@ -7,8 +7,8 @@ import server/access_test { Customer }
 import server/db { Schema }
 import server/request_search
 import server/scenarios {
-  Reply, TestClient, anonymous, as_user, becomes_true, checkpoint, consistently, day, kill,
-  move_clock, set_peer, start, wait,
+  Reply, TestClient, anonymous, as_user, becomes_true, checkpoint, kill, move_clock, set_peer,
+  start, wait,
 }
 import server/test_db
 import server/two_worlds
@@ -16,10 +16,9 @@ import ./database
 import ./scenes/helpers {
   add_scanner, add_supervisor, body_or_refusal, check_in, contents_in, correct, first_truck,
   get_ahead_of_job, go_round, hold_route, id_of, left_ats, listed_back, log_in, look_up, manifest,
-  manifest_in, move, outcome, pass_departure, password_of, put_route, queue_over_departure,
-  record_of, release, scan, scanner_names, scanner_with, seal, send_truck, state, stored_lines,
-  take_out, told, try_add_scanner, try_add_supervisor, try_change_password, try_log_in, with_depot,
-  with_key,
+  move, outcome, pass_departure, password_of, put_route, queue_over_departure, record_of, release,
+  scan, scanner_names, scanner_with, seal, send_truck, state, stored_lines, take_out, told,
+  try_add_scanner, try_add_supervisor, try_change_password, try_log_in, with_depot, with_key,
 }
 import ./scenes/steps { Few, Hundreds }
 
@@ -29,6 +28,11 @@ const admin_settings: [Str] = ["ADMIN_NAME=admin", "ADMIN_PASSWORD=a long passwo
 
 pub fn with_server(scene: fn()) {
   test_db.run(main, database.Migrations.steps, settings: admin_settings, scene)
+}
+
+// Starts the server on a database that has had just these migrations, and then these inserts.
+pub fn with_upgraded_server(migrations: [db.Step], inserts: [Sql], scene: fn()) {
+  test_db.run(main, migrations, settings: admin_settings, inserts: inserts, scene)
 }
 
 // ## Routes
@@ -470,336 +474,6 @@ test "a parcel whose move races a seal is on exactly one manifest" {
   })
 }
 
-// ## Departures
-
-test "the departure time seals that route's open cages, every day" {
-  with_depot(admin => {
-    _ = put_route(admin, "south", departure_time: "20:00", time_zone: "Europe/Paris")
-    for barcode in ["a", "b", "c"] { _ = scan(admin, barcode, 600) }
-    _ = scan(admin, "d", 600, "south")
-    early = seal(admin, 2)
-
-    move_clock(8h + 55m)
-    expect consistently(3s, () => manifest(admin, 1).status() == 409)
-    move_clock(5m)
-    expect becomes_true(5s, () => manifest(admin, 1).status() == 200)
-    expect manifest(admin, 3).text_at("sealed_by") == "departure"
-    expect manifest(admin, 3).text_at("sealed_at") == "2027-03-01T18:00:00.000Z"
-    expect manifest(admin, 2).body == early.body
-    expect outcome(manifest(admin, 1, "south")) == "409 not_sealed"
-
-    expect outcome(scan(admin, "e", 1)) == "north 4"
-    move_clock(day)
-    expect becomes_true(5s, () => manifest(admin, 4).status() == 200)
-    expect manifest(admin, 1, "south").text_at("sealed_at") == "2027-03-01T19:00:00.000Z"
-  })
-}
-
-test "a cage is open until the last second before its truck leaves" {
-  with_depot(admin => {
-    _ = scan(admin, "a", 100, "south")
-    leaves_at = time.parse("2027-03-01T18:00:00Z") else panic("a time")
-    move_clock(leaves_at - 1s - Clock.now())
-    expect outcome(scan(admin, "b", 100, "south")) == "south 1"
-    expect outcome(move(admin, "a", "north")) == "north 1"
-    expect put_route(admin, "north", max_grams: 900).text_at("next_departure") == "{leaves_at}"
-
-    wait(leaves_at - Clock.now())
-    expect outcome(scan(admin, "c", 100, "south")) == "south 2"
-    expect outcome(take_out(admin, "a")) == "409 sealed"
-  })
-}
-
-test "a request that gets in ahead of the job finds that the truck has left" {
-  with_depot(admin => {
-    _ = scan(admin, "a", 100)
-    _ = scan(admin, "b", 100, "south")
-    get_ahead_of_job()
-    match each(0..5) {
-      0 => expect outcome(scan(admin, "c", 100)) == "north 2"
-      1 => expect outcome(move(admin, "a", "south")) == "409 sealed"
-      2 => expect outcome(take_out(admin, "a")) == "409 sealed"
-      3 => expect seal(admin, 1).text_at("sealed_by") == "departure"
-      else => expect put_route(admin, "north", departure_time: "23:00").status() == 200
-    }
-
-    expect becomes_true(5s, () => manifest(admin, 1).status() == 200)
-    expect manifest(admin, 1).json_at("parcels") == `[{"barcode":"a","grams":100}]`
-  })
-}
-
-// The two routes' codes decide which is locked first, so this moves a parcel each way.
-fn either_way() -> (Text, Text) { each(("north", "south"), ("south", "north")) }
-
-test "a move or a scan ahead of the job can't take a parcel off a truck that has left" {
-  (from, to) = either_way()
-  with_depot(admin => {
-    _ = put_route(admin, to, departure_time: "23:00")
-    _ = scan(admin, "a", 100, from)
-    get_ahead_of_job()
-    expect outcome(move(admin, "a", to)) == "409 sealed"
-    expect outcome(scan(admin, "a", 100, to)) == "409 sealed"
-    expect becomes_true(5s, () => manifest(admin, 1, from).status() == 200)
-    expect manifest(admin, 1, from).json_at("parcels") == `[{"barcode":"a","grams":100}]`
-  })
-}
-
-test "a move ahead of the job can't put a parcel on a truck that has left" {
-  (from, to) = either_way()
-  with_depot(admin => {
-    _ = put_route(admin, from, departure_time: "23:00")
-    _ = scan(admin, "a", 100, from)
-    _ = scan(admin, "b", 100, to)
-    get_ahead_of_job()
-    expect outcome(move(admin, "a", to)) == "{to} 2"
-    expect manifest(admin, 1, to).json_at("parcels") == `[{"barcode":"b","grams":100}]`
-  })
-}
-
-// The routes "east" and "west" don't exist, and would be locked before and after "north".
-test "however a request about a due truck is answered, the departure has been saved by then" {
-  set_time_limit(5m)
-  with_depot(admin => {
-    expect go_round(admin, "held", "damaged") == "held"
-    _ = put_route(admin, "north")
-    _ = scan(admin, "aboard", 100)
-    _ = scan(admin, "elsewhere", 100, "south")
-    get_ahead_of_job()
-    reply = match each(0..10) {
-      0 => scan(admin, each("aboard", "elsewhere", "held", "new"), each(100, 1_001))
-      1 => scan(admin, "aboard", 100, each("south", "east", "west"))
-      2 => move(admin, "aboard", each("north", "south", "east", "west"))
-      3 => move(admin, "elsewhere", "north")
-      4 => take_out(admin, "aboard")
-      5 => correct(admin, "aboard", each(100, 200, 1_001))
-      6 => check_in(admin, "aboard")
-      7 => release(admin, "aboard")
-      8 => seal(admin, each(2, 3))
-      else => put_route(admin, "north", max_grams: 500)
-    }
-
-    expect test_db.rows("select 1 from cage where route = 'north' and left_at is not null").size
-      == 2
-
-    // The truck isn't the request's doing, so a refusal mustn't say that part of it was done.
-    expect not reply.contains("x-partly-done")
-  })
-}
-
-test "a move that waits for a lock until its truck has left is refused" {
-  (from, to) = either_way()
-  with_depot(admin => {
-    _ = scan(admin, "a", 100, from)
-    replies = queue_over_departure(each(from, to), 1, _ => move(admin, "a", to))
-    expect outcome(replies[0]) == "409 sealed"
-  })
-}
-
-test "a route's change that waits for a lock doesn't send its truck off again" {
-  departure_time = each("18:00", "17:59")
-  with_depot(admin => {
-    _ = scan(admin, "a", 100)
-    replies = queue_over_departure("north", 2, i => {
-      if i == 0 {
-        scan(admin, "b", 100)
-      } else {
-        put_route(admin, "north", departure_time: departure_time)
-      }
-    })
-
-    expect outcome(replies[0]) == "north 2"
-    expect consistently(3s, () => manifest(admin, 2).status() == 409)
-    expect replies[1].text_at("next_departure") == "2027-03-02T{departure_time}:00.000Z"
-  })
-}
-
-test "new caps don't send a truck off again, even by a clock that's behind" {
-  with_depot(admin => {
-    get_ahead_of_job()
-    _ = scan(admin, "a", 100)
-    move_clock(-5m)
-    expect put_route(admin, "north", max_grams: 500).text_at("next_departure")
-      == "2027-03-02T18:00:00.000Z"
-  })
-}
-
-test "after a clock has jumped ahead, another time and then its own bring a route's truck back" {
-  with_depot(admin => {
-    move_clock(day * 3)
-    _ = scan(admin, "a", 100)
-    move_clock(day * -3)
-
-    _ = put_route(admin, "north", departure_time: "17:00")
-    expect put_route(admin, "north").text_at("next_departure") == "2027-03-01T18:00:00.000Z"
-    move_clock(9h)
-    expect becomes_true(5s, () => manifest(admin, 1).status() == 200)
-  })
-}
-
-test "open cages wait for a truck that has been put back" {
-  with_depot(admin => {
-    _ = scan(admin, "a", 100)
-    later = put_route(admin, "north", departure_time: "19:00")
-    expect later.text_at("next_departure") == "2027-03-01T19:00:00.000Z"
-    move_clock(9h + 30m)
-    expect outcome(scan(admin, "b", 100)) == "north 1"
-  })
-}
-
-test "a route's new zone applies to its next truck, and to the one after the clocks change" {
-  with_depot(admin => {
-    moved = put_route(admin, "north", time_zone: "America/New_York")
-    expect moved.text_at("next_departure") == "2027-03-01T23:00:00.000Z"
-    move_clock(day * 13)
-    expect becomes_true(
-      5s,
-      () => admin.get("/routes").text_at("items.0.next_departure") == "2027-03-14T22:00:00.000Z",
-    )
-  })
-}
-
-test "a departure that passes while the server is off seals its cages afterward" {
-  with_depot(admin => {
-    _ = scan(admin, "a", 100)
-    kill()
-    wait(day * 3)
-    start([])
-    expect becomes_true(5s, () => manifest(admin, 1).status() == 200)
-    expect manifest(admin, 1).text_at("sealed_at") == "2027-03-01T18:00:00.000Z"
-    expect outcome(scan(admin, "b", 100)) == "north 2"
-    expect consistently(3s, () => manifest(admin, 2).status() == 409)
-  })
-}
-
-test "a cage leaves with its route's next truck, whoever sealed it, and only once" {
-  with_depot(admin => {
-    _ = put_route(admin, "south", departure_time: "23:00")
-    for barcode in ["a", "b"] { _ = scan(admin, barcode, 600) }
-    _ = scan(admin, "c", 600, "south")
-    (early, _) = (seal(admin, 1), seal(admin, 1, "south"))
-    expect left_ats(admin) == ["null", "null"]
-
-    pass_departure()
-    _ = scan(admin, "d", 600)
-    expect left_ats(admin) == [first_truck, first_truck, "null"]
-    expect left_ats(admin, "south") == ["null"]
-    expect seal(admin, 1).body == early.body
-
-    kill()
-    wait(day * 3)
-    start([])
-    expect left_ats(admin) == [first_truck, first_truck, "2027-03-02T18:00:00.000Z"]
-    expect left_ats(admin, "south") == ["2027-03-01T23:00:00.000Z"]
-  })
-}
-
-test "a sealed cage follows its truck's new time, until it has left" {
-  with_depot(admin => {
-    _ = scan(admin, "a", 100)
-    _ = seal(admin, 1)
-    _ = put_route(admin, "north", departure_time: "19:00")
-    pass_departure()
-    expect left_ats(admin) == ["null"]
-
-    move_clock(1h)
-    _ = put_route(admin, "north", departure_time: "23:00")
-    expect left_ats(admin) == ["2027-03-01T19:00:00.000Z"]
-  })
-}
-
-test "a cage that's looked at ahead of the job has left, and has its manifest" {
-  with_depot(admin => {
-    _ = scan(admin, "a", 100)
-    get_ahead_of_job()
-    (path, field) = each(("cages", "items.0.left_at"), ("cages/1", "left_at"))
-    expect admin.get("/routes/north/{path}").text_at(field) == first_truck
-    expect manifest(admin, 1).status() == 200
-  })
-}
-
-test "a manifest that's asked for just after its departure waits for it" {
-  with_depot(admin => {
-    _ = scan(admin, "a", 100)
-    get_ahead_of_job()
-    shown = admin.get("/routes/north/cages/1/{each("manifest", "manifest.csv")}")
-    expect shown.status() == 200 and shown.contains(first_truck)
-  })
-}
-
-test "a cage, a manifest or a parcel looks the same ahead of the job as after it" {
-  path = match each(0..4) {
-    0 => "/routes/north/cages?status={each("", "open", "sealed")}"
-    1 => "/routes/north/cages/{each(1..4)}{each("", "/manifest", "/manifest.csv")}"
-    2 => "/parcels?barcode={each("a", "b")}"
-    else => "/returns"
-  }
-
-  with_depot(admin => {
-    for barcode in ["a", "b"] { _ = scan(admin, barcode, 600) }
-    _ = seal(admin, 1)
-    get_ahead_of_job()
-    early = admin.get(path)
-    wait(3s)
-    expect early.body == admin.get(path).body
-  })
-}
-
-test "a route whose departure fails can still be looked at" {
-  with_depot(admin => {
-    _ = scan(admin, "a", 1_000)
-    with db.Pool = db.new_pool(), db.Db = test_db.of_scene() {
-      db.transaction(tx => tx.execute("update parcel set grams = 1001"))
-    }
-
-    get_ahead_of_job()
-    expect left_ats(admin) == ["null"]
-  })
-}
-
-// What the build before `left_at` could have stored. On "north", a departure sealed cage 1 and a
-// supervisor cage 2, and cage 3 is open. On "south", the supervisor's came before the departure's.
-const old_rows: [Sql] = [
-  """
-    insert into route values
-      ('north', 1000, 3, '18:00', 'UTC', '2027-03-01T18:00Z'),
-      ('south', 1000, 3, '18:00', 'UTC', '2027-03-01T18:00Z')
-    """,
-  """
-    insert into cage values
-      ('north', 1, 1000, 3), ('north', 2, 1000, 3), ('north', 3, 1000, 3),
-      ('south', 1, 1000, 3), ('south', 2, 1000, 3)
-    """,
-  "insert into parcel values ('a', 'north', 1, 100), ('b', 'north', 2, 200), ('c', 'north', 3, 300)",
-  "update cage set is_sealed = true where number < 3",
-  """
-    insert into manifest values
-      ('north', 1, 100, 1, '2027-02-28T18:00Z', 'departure'),
-      ('north', 2, 200, 1, '2027-02-28T19:00Z', 'supervisor'),
-      ('south', 1, 0, 0, '2027-02-27T12:00Z', 'supervisor'),
-      ('south', 2, 0, 0, '2027-02-27T18:00Z', 'departure')
-    """,
-]
-
-fn with_old_depot(scene: fn(TestClient)) {
-  test_db.run(
-    main,
-    database.Migrations.steps[..16],
-    settings: admin_settings,
-    inserts: old_rows,
-    () => scene(log_in("admin")),
-  )
-}
-
-test "of the cages already stored, those that a departure sealed left then, and the rest go next" {
-  with_old_depot(admin => {
-    expect left_ats(admin) == ["2027-02-28T18:00:00.000Z", "null", "null"]
-    expect left_ats(admin, "south") == ["null", "2027-02-27T18:00:00.000Z"]
-    pass_departure()
-    expect left_ats(admin) == ["2027-02-28T18:00:00.000Z", first_truck, first_truck]
-    expect left_ats(admin, "south") == [first_truck, "2027-02-27T18:00:00.000Z"]
-  })
-}
-
 // ## Returns
 
 test "a parcel is checked in once its cage has left, and is then in no cage" {
@@ -1065,20 +739,6 @@ test "the cases of the ticket on returns, each going on from the one before" {
   })
 }
 
-test "an old parcel is checked in and goes out again, once its cage has left" {
-  with_old_depot(admin => {
-    expect state(check_in(admin, "a")) == "returned after not_home north 1 100"
-    expect told(scan(admin, "a", 150)) == "north 3"
-    for barcode in ["b", "c"] { expect state(check_in(admin, barcode)) == "409 not_left" }
-    pass_departure()
-    for barcode in ["b", "c"] { expect check_in(admin, barcode).status() == 200 }
-    expect [1, 2].map(number => manifest_in(manifest(admin, number))) == [
-      `north 1 has 1 of 100: [{"barcode":"a","grams":100}], sealed by departure at 2027-02-28T18:0`,
-      `north 2 has 1 of 200: [{"barcode":"b","grams":200}], sealed by supervisor at 2027-02-28T19:0`,
-    ]
-  })
-}
-
 // ## Corrections
 
 test "a correction that would overfill the cage is refused, whatever the route's caps are now" {
@@ -1229,55 +889,6 @@ test "the cases of the ticket on weights, each going on from the one before" {
     expect contents_in(manifest(admin, 2, "upper"))
       == `upper 2 has 2 of 4800: [{"barcode":"WC","grams":4200},{"barcode":"WD","grams":600}]`
   })
-}
-
-// ## Retries
-
-// The hashes that the build before src/retries.stet stored for `old_requests`, without its replies.
-const old_keys: Sql = """
-  insert into acted_once (who, key, sum, status, rank, outcome)
-  select 'admin', repeat(chr(10), 2) || key, decode(sum, 'hex'), status, 1, outcome from (values
-    ('fee21d14f2bf50dbe206604252f51fc78be57f07615e4694b1cd5001b7d1734b',
-      '7d159902b88b8581a7918d2752cf9abc5c4ed28f7fed0eda5a19eaf870ee0103', 200, 'saved'),
-    ('5da6da949fbb78f73d0f330bdb45785a446dac730f1a0a28f4b63074b79e85c3',
-      '4da0710d3f15d9f94fdc88f3a2c697ec6099d21f2d94687a37e5885c4c347bb3', 200, 'saved'),
-    ('56c5288fc0b788b4c283f0c3f319b6fa508c0dfb3342f7a1b69976db98473112',
-      '097745f01494e4dd2ba186a197494ea070a7c20da15f1794049140099897f571', 404, 'refused'),
-    ('df51e9492339d347b661ebe5e060112da2a8b62c240a71737ed098cdb2c1eec8',
-      'fdca6fb9d1ada79b0eeec3328586f87f6692d614aa896f5c69fd3fa5fe8a1e6e', 404, 'refused')
-  ) used (key, sum, status, outcome)
-  """
-
-const old_requests: [(Str, Str, Str)] = [
-  ("scan", "/scans", `{"barcode":"a","grams":100,"route":"north"}`),
-  ("correction", "/weights", `{"grams": 200, "barcode": "a"}`),
-  ("refused", "/weights", `{"barcode":"b","grams":300}`),
-  ("refused, spaced", "/weights", `{"grams": 400, "barcode": "b"}`),
-]
-
-test "a key that an older build used is still used up" {
-  test_db.run(
-    main,
-    database.Migrations.steps[..27],
-    settings: admin_settings,
-    inserts: [old_keys],
-    () => {
-      admin = log_in("admin")
-      id = id_of(admin, "admin")
-      with db.Pool = db.new_pool(), db.Db = test_db.of_scene() {
-        db.transaction(tx => tx.execute("update acted_once set who = {id}"))
-      }
-
-      _ = put_route(admin, "north")
-      _ = scan(admin, "b", 500)
-      for (key, path, body) in old_requests {
-        expect with_key(admin, key).post(path, body).status() is 404 | 409
-        expect outcome(correct(with_key(admin, key), "b", 600)) == "409 key_reused"
-      }
-
-      expect stored_lines() == ["north 1 has b of 500"]
-    },
-  )
 }
 
 // ## Scanners and supervisors
