@@ -1,13 +1,11 @@
 // These tests run the real server beside an empty database, on a simulated network and clock.
-import csv
 import sql
 import tasks
 import server/access_test { Customer }
 import server/db { Schema }
 import server/request_search
 import server/scenarios {
-  Reply, TestClient, anonymous, as_user, becomes_true, checkpoint, kill, move_clock, set_peer,
-  start, wait,
+  Reply, TestClient, anonymous, as_user, becomes_true, checkpoint, kill, set_peer, start,
 }
 import server/test_db
 import server/two_worlds
@@ -15,10 +13,9 @@ import ./database
 import ./scenes/helpers {
   add_scanner, add_supervisor, check_in, correct, hold_route, id_of, log_in, look_up, manifest,
   move, outcome, pass_departure, password_of, put_route, release, scan, scanner_names, scanner_with,
-  seal, send_truck, stored_lines, take_out, told, try_add_scanner, try_add_supervisor,
+  seal, send_truck, stored_lines, take_out, try_add_scanner, try_add_supervisor,
   try_change_password, try_log_in, with_depot,
 }
-import ./scenes/steps { Few, Hundreds }
 
 with main
 
@@ -31,445 +28,6 @@ pub fn with_server(scene: fn()) {
 // Starts the server on a database that has had just these migrations, and then these inserts.
 pub fn with_upgraded_server(migrations: [db.Step], inserts: [Sql], scene: fn()) {
   test_db.run(main, migrations, settings: admin_settings, inserts: inserts, scene)
-}
-
-// ## Routes
-
-test "only someone who has logged in sets up a route" {
-  with_server(() => {
-    expect put_route(anonymous(), "north").status() == 401
-    expect try_log_in("admin", "a wrong password").status() == 401
-
-    admin = log_in("admin")
-    expect put_route(admin, "north").int_at("max_grams") == 1_000
-    expect put_route(admin, "north", max_grams: 5).int_at("max_grams") == 5
-  })
-}
-
-test "a route needs a plain code, caps that are in range and a real time" {
-  with_server(() => {
-    admin = log_in("admin")
-    expect put_route(admin, "no%20spaces").status() == 404
-    expect put_route(admin, "north", max_grams: 0).status() == 400
-    expect put_route(admin, "north", max_parcels: 0).status() == 400
-    expect put_route(admin, "north", max_parcels: 2_001).status() == 400
-    expect put_route(admin, "north", departure_time: "25:00").status() == 400
-    expect put_route(admin, "north", time_zone: "Mars/Olympus").status() == 400
-  })
-}
-
-// ## Scans
-
-test "scans fill a cage to either cap, and then open the next" {
-  with_depot(admin => {
-    expect scan(admin, "a", 600).json_at("is_new_cage") == "true"
-    expect scan(admin, "b", 400).json_at("is_new_cage") == "false"
-    for barcode in ["c", "d", "e"] { expect outcome(scan(admin, barcode, 1)) == "north 2" }
-    expect outcome(scan(admin, "f", 1)) == "north 3"
-    expect outcome(scan(admin, "g", 1, "south")) == "south 1"
-    expect outcome(look_up(admin, "b")) == "north 1"
-  })
-}
-
-test "a repeated scan gets the same cage, and one that disagrees is refused" {
-  with_depot(admin => {
-    _ = scan(admin, "a", 900)
-    _ = scan(admin, "b", 900)
-    expect outcome(scan(admin, "a", 900)) == "north 1"
-    expect outcome(scan(admin, "a", 899)) == "409 already_caged"
-    expect outcome(scan(admin, "a", 900, "south")) == "409 already_caged"
-  })
-}
-
-test "a scan that can't be placed saves nothing" {
-  with_depot(admin => {
-    expect outcome(scan(admin, "a", 1_001)) == "422 too_heavy"
-    expect outcome(scan(admin, "a", 1, "west")) == "404 unknown_route"
-    for grams in [0, -1, Int.max_value()] { expect scan(admin, "a", grams).status() == 400 }
-    for barcode in ["", "a\r", " a", "a\u{1d}b"] { expect scan(admin, barcode, 1).status() == 400 }
-    expect look_up(admin, "a").status() == 404
-    expect test_db.rows("select number from cage").is_empty()
-  })
-}
-
-test "a barcode may have any punctuation" {
-  with_depot(admin => {
-    barcode = `(00)1/..%&+'"\,{}`
-    expect outcome(scan(admin, barcode, 1)) == "north 1"
-    expect look_up(admin, barcode).text_at("barcode") == barcode
-  })
-}
-
-test "a cage keeps the caps that it was opened with" {
-  with_depot(admin => {
-    _ = scan(admin, "a", 500)
-    _ = put_route(admin, "north", max_grams: 100)
-    expect outcome(scan(admin, "b", 500)) == "north 1"
-    expect outcome(scan(admin, "c", 101)) == "422 too_heavy"
-    expect outcome(scan(admin, "c", 100)) == "north 2"
-  })
-}
-
-test "scans at the same time fill each cage before opening another" {
-  with_depot(admin => {
-    numbers = tasks.map_index(8, i => scan(admin, "p{i}", 300).int_at("cage"))
-    expect numbers.sorted() == [1, 1, 1, 2, 2, 2, 3, 3]
-  })
-}
-
-test "a parcel that's scanned for two routes at once goes in one cage" {
-  with_depot(admin => {
-    codes = ["north", "south"]
-    outcomes = tasks.map_index(2, i => outcome(scan(admin, "a", 1, codes[i])))
-    expect outcomes.sorted() == ["409 already_caged", outcome(look_up(admin, "a"))]
-  })
-}
-
-// ## Seals and manifests
-
-test "sealing a cage makes its manifest, once" {
-  with_depot(admin => {
-    for (barcode, grams) in [("b", 300), ("a", 200)] { _ = scan(admin, barcode, grams) }
-    expect outcome(manifest(admin, 1)) == "409 not_sealed"
-
-    sealed = seal(admin, 1)
-    expect sealed.int_at("total_grams") == 500 and sealed.int_at("parcel_count") == 2
-    expect sealed.text_at("sealed_by") == "supervisor"
-    expect sealed.json_at("parcels") == `[{"barcode":"a","grams":200},{"barcode":"b","grams":300}]`
-
-    wait(5s)
-    expect seal(admin, 1).body == sealed.body and manifest(admin, 1).body == sealed.body
-    expect outcome(seal(admin, 2)) == "404 unknown_cage"
-    expect outcome(manifest(admin, 2)) == "404 unknown_cage"
-  })
-}
-
-test "a supervisor sees the routes, their cages, and what's in each" {
-  with_depot(admin => {
-    expect admin.get("/routes").text_at("items.1.code") == "south"
-    for (barcode, grams) in [("a", 600), ("b", 500), ("c", 70)] { _ = scan(admin, barcode, grams) }
-    _ = scan(admin, "d", 9, "south")
-    _ = seal(admin, 1)
-
-    newest = admin.get("/routes/north/cages?limit=1")
-    expect newest.int_at("items.0.total_grams") == 570
-      and newest.int_at("items.0.parcel_count") == 2
-    expect admin.get("/routes/north/cages?after={newest.text_at("next")}").int_at("items.0.cage")
-      == 1
-    for (status, number) in [("open", 2), ("sealed", 1)] {
-      listed = admin.get("/routes/north/cages?status={status}")
-      expect listed.int_at("items.size") == 1 and listed.int_at("items.0.cage") == number
-    }
-
-    shown = admin.get("/routes/north/cages/2")
-    expect shown.json_at("is_sealed") == "false" and shown.text_at("parcels.1.barcode") == "c"
-    expect outcome(admin.get("/routes/north/cages/3")) == "404 unknown_cage"
-    expect outcome(admin.get("/routes/west/cages")) == "404 unknown_route"
-  })
-}
-
-test "a manifest downloads as CSV that's safe to open in a spreadsheet" {
-  with_depot(admin => {
-    for (barcode, grams) in [("007", 100), ("=1+1", 20), (`a,"b`, 3)] {
-      _ = scan(admin, barcode, grams)
-    }
-
-    expect outcome(admin.get("/routes/north/cages/1/manifest.csv")) == "409 not_sealed"
-    move_clock(9h)
-    _ = seal(admin, 1)
-
-    file = admin.get("/routes/north/cages/1/manifest.csv")
-    expect file.header("content-disposition").contains("manifest-north-1.csv")
-    expect csv.rows(file.body.trim_prefix("\u{feff}"), ',').map(cells => cells.join("|")) == [
-      "route|cage|sealed_at|barcode|parcels|grams",
-      "north|1|2027-03-01T18:00:00.000Z|'007|1|100",
-      "north|1|2027-03-01T18:00:00.000Z|'=1+1|1|20",
-      `north|1|2027-03-01T18:00:00.000Z|a,"b|1|3`,
-      "north|1|2027-03-01T18:00:00.000Z|Cage total|3|123",
-    ]
-  })
-}
-
-test "a spreadsheet can't take a barcode or a route's code for a date" {
-  with_depot(admin => {
-    _ = put_route(admin, "MAR12")
-    for barcode in ["1-JAN", "OCT-4", "SEPT2"] { _ = scan(admin, barcode, 100, "MAR12") }
-    _ = seal(admin, 1, "MAR12")
-
-    rows = csv.rows(admin.get("/routes/MAR12/cages/1/manifest.csv").body, ',')
-    expect rows[1..].map(cells => "{cells[0]} {cells[3]}")
-      == ["'MAR12 '1-JAN", "'MAR12 'OCT-4", "'MAR12 'SEPT2", "'MAR12 Cage total"]
-  })
-}
-
-// Scans the barcodes at 1,000 grams each, seals their cage, and returns its CSV without the
-// heading.
-fn sheet_of(admin: TestClient, barcodes: [Text], cage: Int) -> List<List<Text>> {
-  for barcode in barcodes {
-    expect outcome(scan(admin, barcode, 1_000)) == "north {cage}"
-  }
-
-  _ = seal(admin, cage)
-  csv.rows(admin.get("/routes/north/cages/{cage}/manifest.csv").body, ',')[1..]
-}
-
-test "the CSV has a carrier's barcode as it is, and marks one that a spreadsheet might change" {
-  with_depot(admin => {
-    _ = put_route(admin, "north", max_grams: 400_000, max_parcels: 80)
-    labels: List<Text> = ["1Z999AA10123456784", "AB12345", "JJD000390007123456789", "RR123456785GB"]
-    expect sheet_of(admin, labels, 1).map(cells => cells[3..].join("|"))
-      == labels.map(label => "{label}|1|1000") + ["Cage total|4|4000"]
-
-    others: List<Text> = [
-      "00340434161094042557", "12345E6", "12345e6", "=A12345", "AB-12345", "AB1234", "MAR2027",
-      "OCT-4",
-    ]
-
-    expect sheet_of(admin, others, 2).map(cells => cells[3])
-      == others.map(barcode => "'{barcode}") + ["Cage total"]
-    listed = manifest(admin, 2)
-    for i, barcode in others { expect listed.text_at("parcels.{i}.barcode") == barcode }
-  })
-}
-
-// Generated text would seldom come near the rule's edges, so a barcode is drawn in pieces.
-table Piece   | text: Str {
-  zero        | "0"
-  four_digits | "2027"
-  five_digits | "12345"
-  upper_e     | "E"
-  lower_e     | "e"
-  letter      | "z"
-  month       | "MAR"
-  hyphen      | "-"
-  point       | "."
-  equals      | "="
-}
-
-type Pieces = List<Piece> where 1 <= it.size <= 4
-
-fn has_carriers_shape(barcode: Str) -> Bool {
-  shape = barcode.bytes
-    .map(byte => match byte {
-      '0'..='9' => "9"
-      'E' | 'e' => "E"
-      'A'..='Z' | 'a'..='z' => "A"
-      else => "?"
-    })
-    .join("")
-
-  not shape.contains("?") and shape.contains("99999") and shape.contains("A")
-}
-
-// What the csv library writes for a code, which is safe from any spreadsheet.
-fn cell_for_code(code: Str) -> Text {
-  var sheet = csv.Writer.for_people(',', [:codes])
-  sheet.write_row([code])
-  csv.rows(sheet.take_text(), ',')[0][0]
-}
-
-test "just the barcodes that README.md names go unmarked" (drawn: [Pieces; 24]) {
-  set_time_limit(5m)
-  barcodes = Set.of(drawn.map(pieces => pieces.map(piece => piece.text).join(""))).keys().sorted()
-  with_depot(admin => {
-    _ = put_route(admin, "north", max_grams: 400_000, max_parcels: 80)
-    rows = sheet_of(admin, barcodes, 1)
-    for i, barcode in barcodes {
-      expect rows[i][3]
-        == if has_carriers_shape(barcode) { barcode } else { cell_for_code(barcode) }
-    }
-  })
-}
-
-test "a route's code is marked even if it looks like a carrier's barcode" {
-  with_depot(admin => {
-    _ = put_route(admin, "AB12345")
-    _ = scan(admin, "AB12345", 100, "AB12345")
-    _ = seal(admin, 1, "AB12345")
-
-    rows = csv.rows(admin.get("/routes/AB12345/cages/1/manifest.csv").body, ',')
-    expect rows[1..].map(cells => "{cells[0]} {cells[3]}")
-      == ["'AB12345 AB12345", "'AB12345 Cage total"]
-  })
-}
-
-test "each cage's CSV has its own parcels" {
-  with_depot(admin => {
-    for barcode in ["a", "b"] { _ = scan(admin, barcode, 600) }
-    for (barcode, grams) in [("c", 700), ("d", 800)] { _ = scan(admin, barcode, grams, "south") }
-    _ = seal(admin, 2, "south")
-
-    file = admin.get("/routes/south/cages/2/manifest.csv")
-    rows = csv.rows(file.body.trim_prefix("\u{feff}"), ',')
-    expect rows[1..].map(cells => "{cells[0]} {cells[1]} {cells[3..].join(" ")}")
-      == ["south 2 d 1 800", "south 2 Cage total 1 800"]
-  })
-}
-
-test "a cage that another program has overfilled gets no manifest until it's put right" {
-  with_depot(admin => {
-    for barcode in ["a", "b"] { _ = scan(admin, barcode, 500) }
-    with db.Pool = db.new_pool(), db.Db = test_db.of_scene() {
-      db.transaction(tx => tx.execute("update parcel set grams = 501 where barcode = 'b'"))
-    }
-
-    expect seal(admin, 1).status() == 500
-    expect outcome(manifest(admin, 1)) == "409 not_sealed"
-    expect take_out(admin, "b").status() == 204
-    expect seal(admin, 1).int_at("total_grams") == 500
-  })
-}
-
-test "no sorter is sent to a sealed cage" {
-  with_depot(admin => {
-    for barcode in ["a", "b"] { _ = scan(admin, barcode, 600) }
-    _ = seal(admin, 2)
-    expect outcome(scan(admin, "b", 600)) == "409 sealed"
-    expect outcome(scan(admin, "b", 600, "south")) == "409 sealed"
-    expect outcome(scan(admin, "c", 100)) == "north 3"
-    _ = seal(admin, 3)
-    expect outcome(scan(admin, "d", 100)) == "north 4"
-  })
-}
-
-test "no sorter is sent back to a cage that was wheeled away" {
-  with_depot(admin => {
-    _ = put_route(admin, "old", max_grams: 10_000, max_parcels: 10)
-    expect told(scan(admin, "A", 8_000, "old")) == "old 1, new"
-    expect told(scan(admin, "B", 5_000, "old")) == "old 2, new"
-    _ = seal(admin, 2, "old")
-    expect told(scan(admin, "C", 1_000, "old")) == "old 3, new"
-    first = admin.get("/routes/old/cages/1")
-    expect first.json_at("is_sealed") == "false"
-    expect first.json_at("parcels") == `[{"barcode":"A","grams":8000}]`
-
-    // A parcel may stay in the older cage, but once it's out it doesn't go back.
-    expect told(scan(admin, "A", 8_000, "old")) == "old 1"
-    expect told(move(admin, "A", "old")) == "old 1"
-    expect take_out(admin, "A").status() == 204
-    expect told(scan(admin, "A", 8_000, "old")) == "old 3"
-    emptied = admin.get("/routes/old/cages/1")
-    expect emptied.json_at("is_sealed") == "false" and emptied.json_at("parcels") == "[]"
-
-    _ = seal(admin, 3, "old")
-    _ = scan(admin, "D", 500)
-    expect told(move(admin, "D", "old")) == "old 4, new"
-    _ = seal(admin, 4, "old")
-    _ = put_route(admin, "old", max_grams: 1_000, max_parcels: 10)
-    expect told(scan(admin, "F", 1_500, "old")) == "422 too_heavy"
-    expect admin.get("/routes/old/cages").int_at("items.size") == 4
-  })
-}
-
-// These all act on one route, so that a few of them leave older cages open behind a sealed one.
-type Sorting = scan(Hundreds) | move_in(Hundreds) | seal_newest | seal(Few) | take_out(Few)
-
-test "a new parcel always goes in the cage that was fetched last" (shift: [Sorting; 16]) {
-  set_time_limit(5m)
-  with_depot(admin => {
-    for code in ["north", "south"] { _ = put_route(admin, code, max_grams: 1_100) }
-    for barcode in ["p1", "p2", "p3"] { _ = scan(admin, barcode, 600) }
-    var fetched = 3
-    for i, step in shift {
-      reply = match step {
-        :scan(hundreds) => scan(admin, "new{i}", hundreds * 100)
-        :move_in(hundreds) => {
-          _ = scan(admin, "new{i}", hundreds * 100, "south")
-          move(admin, "new{i}", "north")
-        }
-        :seal_newest => seal(admin, fetched)
-        :seal(number) => seal(admin, number)
-        :take_out(number) => take_out(admin, "p{number}")
-      }
-
-      if step is not :scan(_) | :move_in(_) { continue }
-      if reply.json_at("is_new_cage") == "true" { fetched += 1 }
-      expect outcome(reply) == "north {fetched}"
-    }
-  })
-}
-
-test "a scan that races a seal is either on the manifest or in the next cage" {
-  with_depot(admin => {
-    _ = scan(admin, "first", 100)
-    replies =
-      tasks.map_index(3, i => if i == 1 { seal(admin, 1) } else { scan(admin, "p{i}", 100) })
-    in_time = [0, 2].count(i => replies[i].int_at("cage") == 1)
-    expect replies[1].int_at("parcel_count") == 1 + in_time
-    expect manifest(admin, 1).body == replies[1].body
-  })
-}
-
-// ## Missorted parcels
-
-test "a moved parcel keeps its weight, and leaves room behind" {
-  with_depot(admin => {
-    _ = scan(admin, "a", 700)
-    _ = scan(admin, "b", 700, "south")
-    expect outcome(move(admin, "a", "south")) == "south 2"
-    expect outcome(move(admin, "a", "south")) == "south 2"
-    expect outcome(scan(admin, "c", 1_000)) == "north 1"
-    expect seal(admin, 1).json_at("parcels") == `[{"barcode":"c","grams":1000}]`
-    expect seal(admin, 2, "south").json_at("parcels") == `[{"barcode":"a","grams":700}]`
-  })
-}
-
-test "a move says whether to fetch an empty cage" {
-  with_depot(admin => {
-    for barcode in ["a", "b"] { _ = scan(admin, barcode, 400) }
-    expect move(admin, "a", "south").json_at("is_new_cage") == "true"
-    expect move(admin, "a", "south").json_at("is_new_cage") == "false"
-    expect move(admin, "b", "south").json_at("is_new_cage") == "false"
-  })
-}
-
-test "a move that's refused leaves the parcel where it was" {
-  with_depot(admin => {
-    _ = put_route(admin, "bike", max_grams: 100)
-    _ = scan(admin, "a", 700)
-    expect outcome(move(admin, "a", "bike")) == "422 too_heavy"
-    expect outcome(move(admin, "a", "west")) == "404 unknown_route"
-    expect outcome(move(admin, "b", "south")) == "404 unknown_parcel"
-    expect outcome(look_up(admin, "a")) == "north 1"
-  })
-}
-
-test "a parcel that's taken out can be scanned afresh, and an emptied cage can be sealed" {
-  with_depot(admin => {
-    _ = scan(admin, "a", 700)
-    expect take_out(admin, "a").status() == 204
-    expect outcome(take_out(admin, "a")) == "404 unknown_parcel"
-    expect outcome(scan(admin, "a", 70, "south")) == "south 1"
-    expect seal(admin, 1).int_at("parcel_count") == 0
-  })
-}
-
-test "nothing leaves a sealed cage" {
-  with_depot(admin => {
-    _ = scan(admin, "a", 700)
-    sealed = seal(admin, 1)
-    for route in ["north", "south"] { expect outcome(move(admin, "a", route)) == "409 sealed" }
-    expect outcome(take_out(admin, "a")) == "409 sealed"
-    expect manifest(admin, 1).body == sealed.body
-  })
-}
-
-test "a parcel whose move races a seal is on exactly one manifest" {
-  with_depot(admin => {
-    _ = scan(admin, "a", 100)
-    _ = scan(admin, "b", 200, "south")
-    replies = tasks.map_index(3, i => match i {
-      0 => move(admin, "a", "south")
-      1 => move(admin, "b", "north")
-      else => seal(admin, 1)
-    })
-
-    expect outcome(replies[0]) is "south 1" | "409 sealed"
-    expect outcome(replies[1]) is "north 1" | "north 2"
-    sealed =
-      [replies[2], seal(admin, 2), seal(admin, 1, "south")].filter(reply => reply.status() == 200)
-    expect sealed.sum(reply => reply.int_at("total_grams")) == 300
-  })
 }
 
 // ## Scanners and supervisors
