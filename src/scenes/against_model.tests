@@ -141,7 +141,9 @@ test "calls that overlap do what they would have in some order" (callers: [[Raci
   race_with_model([], callers)
 }
 
-test "so do calls about a parcel that has left and one that's held" (callers: [[Racing; 3]; 3]) {
+test "calls that overlap about a parcel that has left and one that's held act as if in some order" (
+  callers: [[Racing; 3]; 3],
+) {
   set_time_limit(5m)
   race_with_model([:scan(:d, 1, :north), :pass_day, :check_in(:d, :refused)], callers)
 }

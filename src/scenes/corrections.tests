@@ -91,7 +91,7 @@ test "a correction is for the parcel's present trip, and doesn't find one that's
   })
 }
 
-test "the cases of the ticket on weights, each going on from the one before" {
+test "a corrected weight carries through later scans, a move, a seal and a return" {
   with_server(() => {
     admin = log_in("admin")
     scanner = add_scanner(admin, "dock 1")

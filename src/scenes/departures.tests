@@ -74,7 +74,7 @@ test "after a clock has jumped ahead, another time and then its own bring a rout
   })
 }
 
-test "open cages wait for a truck that has been put back" {
+test "open cages wait for a truck whose time has been made later" {
   with_depot(admin => {
     _ = scan(admin, "a", 100)
     later = put_route(admin, "north", departure_time: "19:00")

@@ -112,7 +112,7 @@ test "a refused request that's sent again under its key is refused again, and do
   })
 }
 
-test "nor does a correction that was refused, and would now be accepted" {
+test "a refused correction stays refused under its key, even if it would now be accepted" {
   with_depot(admin => {
     (early, heavy, late) =
       (with_key(admin, "early"), with_key(admin, "heavy"), with_key(admin, "late"))
@@ -246,7 +246,7 @@ test "a 400, a 401 or a failure leaves its key unused" {
   })
 }
 
-test "of the requests that race for a key, one is answered, and so are its twins" {
+test "of two corrections that race for a key, every copy of one is answered, and none of the other" {
   with_depot(admin => {
     _ = scan(admin, "a", 100)
     if each(false, true) { get_ahead_of_job() }
@@ -327,8 +327,7 @@ test "whatever fails, a refusal that was sent is given again, and its truck has 
 
 // ## A whole shift
 
-// The departures of the last case are in test/shift.py.
-test "the cases of the ticket on retries, each going on from the one before" {
+test "keys keep their first answers through a shift of scans, corrections, a truck and returns" {
   with_server(() => {
     admin = log_in("admin")
     scanner = add_scanner(admin, "dock 1")

@@ -26,7 +26,7 @@ test "a scanner sorts parcels, and does nothing else" {
   })
 }
 
-test "a key takes a password to make, and stops when its scanner is removed" {
+test "a scanner's key takes a password to make, and stops when that scanner is removed" {
   with_depot(admin => {
     expect try_add_scanner(admin, "dock 0", "a wrong password").status() == 403
     (lost, kept) = (add_scanner(admin, "dock 1"), add_scanner(admin, "dock 2"))
@@ -92,7 +92,7 @@ test "a removed supervisor's scanners can't take a parcel out" {
   })
 }
 
-test "a removal leaves the scanners working only if it says keep_scanners=true" {
+test "removing a person leaves their scanners working only with keep_scanners=true" {
   with_depot(admin => {
     kim = add_supervisor(admin, "kim")
     k = add_scanner(kim, "K")
@@ -189,7 +189,7 @@ table query_for(keeping: Keeping) -> Str {
 data Handheld { client: TestClient, maker: Person?, works: Bool = true }
 
 // A supervisor's name is used again after each removal, by someone who has made no scanner yet.
-test "a removal stops just that person's scanners, unless they're kept" (steps: [Turnover; 8]) {
+test "removing a person stops just their scanners, unless they're kept" (steps: [Turnover; 8]) {
   set_time_limit(5m)
   with_server(() => {
     first = log_in("admin")
@@ -226,7 +226,7 @@ test "a removal stops just that person's scanners, unless they're kept" (steps: 
 }
 
 // The database is slowed, so that the removal can begin between any two of the other's statements.
-test "a key that's being made as its maker is removed never works" {
+test "a scanner's key that's being made as its maker is removed never works" {
   set_time_limit(5m)
   with_server(() => {
     admin = log_in("admin")
@@ -254,7 +254,7 @@ test "a key that's being made as its maker is removed never works" {
   })
 }
 
-test "once a removal is answered, no request by that person's keys is still to be saved" {
+test "once a person's removal is answered, no request by their scanners is still to be saved" {
   with_depot(admin => {
     scanner = add_scanner(add_supervisor(admin, "sam"), "dock 1")
     _ = scan(scanner, "a", 100)
@@ -277,7 +277,7 @@ test "once a removal is answered, no request by that person's keys is still to b
 
 // ## Secrets
 
-test "a key or a password is never stored, logged or shown again" {
+test "a scanner's key or a password is never stored, logged or shown again" {
   with_depot(admin => {
     since = checkpoint()
     ann = add_supervisor(admin.with_header("idempotency-key", "ann"), "ann")

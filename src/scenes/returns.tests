@@ -178,7 +178,7 @@ test "parcels that came back at the same time are listed by barcode" {
   })
 }
 
-test "the cases of the ticket on returns, each going on from the one before" {
+test "parcels come back, go out again, and are held, released and listed, over several trucks" {
   with_server(() => {
     admin = log_in("admin")
     scanner = add_scanner(admin, "dock 1")

@@ -40,7 +40,7 @@ fn with_old_depot(scene: fn(TestClient)) {
   with_upgraded_server(database.Migrations.steps[..16], old_rows, () => scene(log_in("admin")))
 }
 
-test "of the cages already stored, those that a departure sealed left then, and the rest go next" {
+test "an older build's cage left with the departure that sealed it, or else goes with the next" {
   with_old_depot(admin => {
     expect left_ats(admin) == ["2027-02-28T18:00:00.000Z", "null", "null"]
     expect left_ats(admin, "south") == ["null", "2027-02-27T18:00:00.000Z"]
@@ -50,7 +50,7 @@ test "of the cages already stored, those that a departure sealed left then, and 
   })
 }
 
-test "an old parcel is checked in and goes out again, once its cage has left" {
+test "an older build's parcel is checked in and goes out again, once its cage has left" {
   with_old_depot(admin => {
     expect state(check_in(admin, "a")) == "returned after not_home north 1 100"
     expect told(scan(admin, "a", 150)) == "north 3"
