@@ -1,13 +1,12 @@
 // Correcting a parcel's weight where it lies.
-import csv
 import tasks
 import server/scenarios { anonymous }
 import ../main { with_server }
 import ./helpers {
-  add_scanner, body_or_refusal, check_in, contents_in, correct, get_ahead_of_job, go_round,
-  left_ats, listed_back, log_in, look_up, manifest, move, outcome, pass_departure, put_route,
-  queue_over_departure, record_of, release, scan, seal, send_truck, state, stored_lines, take_out,
-  told, with_depot, with_key,
+  add_scanner, body_or_refusal, check_in, contents_in, correct, csv_rows, download_csv,
+  get_ahead_of_job, go_round, left_ats, listed_back, log_in, look_up, manifest, move, outcome,
+  pass_departure, put_route, queue_over_departure, record_of, release, scan, seal, send_truck,
+  state, stored_lines, take_out, told, with_depot, with_key,
 }
 
 with main
@@ -137,8 +136,8 @@ test "a corrected weight carries through later scans, a move, a seal and a retur
     expect outcome(moved) == "lower 1" and moved.int_at("grams") == 2_600
     expect contents_in(seal(admin, 1, "upper"))
       == `upper 1 has 1 of 1500: [{"barcode":"WB","grams":1500}]`
-    rows = csv.rows(admin.get("/routes/upper/cages/1/manifest.csv").body, ',')
-    expect rows[1..].map(cells => cells[3..].join("|")) == ["WB|1|1500", "Cage total|1|1500"]
+    rows = csv_rows(download_csv(admin, 1, "upper"))
+    expect rows.map(cells => cells[3..].join("|")) == ["WB|1|1500", "Cage total|1|1500"]
 
     // Refusals.
     expect outcome(correct(scanner, "WZ", 100)) == "404 unknown_parcel"

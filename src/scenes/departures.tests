@@ -1,12 +1,12 @@
 // Trucks leaving. "The job" is the server's background task that sends each one off on time.
 import time
-import server/db
 import server/scenarios { becomes_true, consistently, day, kill, move_clock, start, wait }
 import server/test_db
 import ../main
 import ./helpers {
   check_in, correct, first_truck, get_ahead_of_job, go_round, left_ats, manifest, move, outcome,
-  pass_departure, put_route, queue_over_departure, release, scan, seal, take_out, with_depot,
+  pass_departure, put_route, queue_over_departure, release, run_sql, scan, seal, take_out,
+  with_depot,
 }
 
 with main
@@ -292,9 +292,7 @@ test "a cage, a manifest or a parcel looks the same ahead of the job as after it
 test "a route whose departure fails can still be looked at" {
   with_depot(admin => {
     _ = scan(admin, "a", 1_000)
-    with db.Pool = db.new_pool(), db.Db = test_db.of_scene() {
-      db.transaction(tx => tx.execute("update parcel set grams = 1001"))
-    }
+    run_sql("update parcel set grams = 1001")
 
     get_ahead_of_job()
     expect left_ats(admin) == ["null"]

@@ -1,5 +1,7 @@
 // What the scenes in this folder share. A helper that only one file needs stays in that file.
+import csv
 import json
+import sql
 import tasks
 import server/db
 import server/scenarios { Reply, TestClient, anonymous, as_user, move_clock, wait }
@@ -133,6 +135,10 @@ pub fn manifest(client: TestClient, number: Int, route: Str = "north") -> Reply 
   client.get("/routes/{route}/cages/{number}/manifest")
 }
 
+pub fn download_csv(client: TestClient, number: Int, route: Str = "north") -> Reply {
+  client.get("/routes/{route}/cages/{number}/manifest.csv")
+}
+
 // ## Replies, as text to compare
 
 // Describes a reply about a parcel, as in "north 2" or "409 already_caged".
@@ -185,6 +191,14 @@ pub fn manifest_in(reply: Reply) -> Text {
   "{contents_in(reply)}, sealed by {reply.text_at("sealed_by")} at {sealed_at}"
 }
 
+// Checks a downloaded manifest's heading, and returns the cells of each row below it.
+pub fn csv_rows(file: Reply) -> List<List<Text>> {
+  byte_order_mark = "\u{feff}"
+  rows = csv.rows(file.body.trim_prefix(byte_order_mark), ',')
+  expect rows[0] == ["route", "cage", "sealed_at", "barcode", "parcels", "grams"]
+  rows[1..]
+}
+
 // ## What the depot shows and stores
 
 // Returns the `left_at` of each of the route's cages, oldest first, or "null".
@@ -233,6 +247,13 @@ pub fn stored_lines() -> List<Text> {
   rows.map(cells => cells[0] else panic("concat_ws is never null")).sorted()
 }
 
+// Writes to the tables behind the server's back, as an operator or another program might.
+pub fn run_sql(statement: sql.Statement) {
+  with db.Pool = db.new_pool(), db.Db = test_db.of_scene() {
+    db.transaction(tx => tx.execute(statement))
+  }
+}
+
 // ## Trucks
 
 // When the routes of `with_depot` first leave.
@@ -266,6 +287,7 @@ pub fn go_round(admin: TestClient, barcode: Str, reason: Str) -> Text {
   check_in(admin, barcode, reason).text_at("status")
 }
 
+// Holds the route's lock while `meanwhile` runs, so that any change to its cages has to wait.
 pub fn hold_route(code: Str, meanwhile: fn()) {
   with db.Pool = db.new_pool(), db.Db = test_db.of_scene() {
     db.transaction_no_retry(tx => {

@@ -1,17 +1,14 @@
 // Requests that are sent again under an idempotency key. against_model.tests also repeats drawn
 // ones, and upgrades.tests has the keys that an older build used.
-import csv
 import json
 import tasks
 import time
-import server/db
 import server/scenarios { Reply, TestClient, day, move_clock, wait }
-import server/test_db
 import ../main { with_server }
 import ./helpers {
-  add_scanner, check_in, contents_in, correct, get_ahead_of_job, go_round, left_ats, listed_back,
-  log_in, look_up, manifest, move, outcome, pass_departure, put_route, release, scan, send_truck,
-  state, stored_lines, take_out, with_depot, with_key,
+  add_scanner, check_in, contents_in, correct, csv_rows, download_csv, get_ahead_of_job, go_round,
+  left_ats, listed_back, log_in, look_up, manifest, move, outcome, pass_departure, put_route,
+  release, run_sql, scan, send_truck, state, stored_lines, take_out, with_depot, with_key,
 }
 import ./steps { Step, send }
 
@@ -21,7 +18,7 @@ with main
 
 test "a scan that's sent again under its key doesn't put back a parcel that was taken out" {
   with_depot(admin => {
-    scanner = add_scanner(admin, "dock 1").with_header("idempotency-key", "k")
+    scanner = with_key(add_scanner(admin, "dock 1"), "k")
     expect outcome(scan(scanner, "a", 100)) == "north 1"
     expect scan(scanner, "a", 100).json_at("is_new_cage") == "true"
     expect scan(admin, "a", 100).json_at("is_new_cage") == "false"
@@ -236,9 +233,7 @@ test "a 400, a 401 or a failure leaves its key unused" {
     _ = scan(admin, "a", 1_000)
     expect scan(keyed, "b", 0).status() == 400 and release(keyed, "a").status() == 401
 
-    with db.Pool = db.new_pool(), db.Db = test_db.of_scene() {
-      db.transaction(tx => tx.execute("update parcel set grams = 1001"))
-    }
+    run_sql("update parcel set grams = 1001")
 
     get_ahead_of_job()
     expect scan(keyed, "b", 100).status() == 500
@@ -360,13 +355,11 @@ test "keys keep their first answers through a shift of scans, corrections, a tru
     soon = put_route(admin, "yard", 10_000, 5, "{Clock.now() + 2s}"[11..19])
     leaves_at = time.parse(soon.text_at("next_departure")) else panic("a time")
     wait(leaves_at + 20ms - Clock.now())
-    (listed, file) = tasks.all(
-      () => manifest(admin, 1, "yard"),
-      () => admin.get("/routes/yard/cages/1/manifest.csv"),
-    )
+    (listed, file) =
+      tasks.all(() => manifest(admin, 1, "yard"), () => download_csv(admin, 1, "yard"))
     expect contents_in(listed)
       == `yard 1 has 2 of 1500: [{"barcode":"RA","grams":1000},{"barcode":"RC","grams":500}]`
-    expect csv.rows(file.body, ',')[1..].map(cells => cells[3..].join("|"))
+    expect csv_rows(file).map(cells => cells[3..].join("|"))
       == ["RA|1|1000", "RC|1|500", "Cage total|2|1500"]
 
     expect state(check_in(r5, "RA")) == "409 not_left"

@@ -1,11 +1,11 @@
 // Sealing a cage, and downloading its manifest.
 import csv
 import tasks
-import server/db
 import server/scenarios { TestClient, move_clock, wait }
-import server/test_db
 import ../main
-import ./helpers { manifest, outcome, put_route, scan, seal, take_out, with_depot }
+import ./helpers {
+  csv_rows, download_csv, manifest, outcome, put_route, run_sql, scan, seal, take_out, with_depot,
+}
 
 with main
 
@@ -29,9 +29,7 @@ test "sealing a cage makes its manifest, once" {
 test "a cage that another program has overfilled gets no manifest until it's put right" {
   with_depot(admin => {
     for barcode in ["a", "b"] { _ = scan(admin, barcode, 500) }
-    with db.Pool = db.new_pool(), db.Db = test_db.of_scene() {
-      db.transaction(tx => tx.execute("update parcel set grams = 501 where barcode = 'b'"))
-    }
+    run_sql("update parcel set grams = 501 where barcode = 'b'")
 
     expect seal(admin, 1).status() == 500
     expect outcome(manifest(admin, 1)) == "409 not_sealed"
@@ -59,14 +57,13 @@ test "a manifest downloads as CSV that's safe to open in a spreadsheet" {
       _ = scan(admin, barcode, grams)
     }
 
-    expect outcome(admin.get("/routes/north/cages/1/manifest.csv")) == "409 not_sealed"
+    expect outcome(download_csv(admin, 1)) == "409 not_sealed"
     move_clock(9h)
     _ = seal(admin, 1)
 
-    file = admin.get("/routes/north/cages/1/manifest.csv")
+    file = download_csv(admin, 1)
     expect file.header("content-disposition").contains("manifest-north-1.csv")
-    expect csv.rows(file.body.trim_prefix("\u{feff}"), ',').map(cells => cells.join("|")) == [
-      "route|cage|sealed_at|barcode|parcels|grams",
+    expect csv_rows(file).map(cells => cells.join("|")) == [
       "north|1|2027-03-01T18:00:00.000Z|'007|1|100",
       "north|1|2027-03-01T18:00:00.000Z|'=1+1|1|20",
       `north|1|2027-03-01T18:00:00.000Z|a,"b|1|3`,
@@ -81,8 +78,8 @@ test "a spreadsheet can't take a barcode or a route's code for a date" {
     for barcode in ["1-JAN", "OCT-4", "SEPT2"] { _ = scan(admin, barcode, 100, "MAR12") }
     _ = seal(admin, 1, "MAR12")
 
-    rows = csv.rows(admin.get("/routes/MAR12/cages/1/manifest.csv").body, ',')
-    expect rows[1..].map(cells => "{cells[0]} {cells[3]}")
+    rows = csv_rows(download_csv(admin, 1, "MAR12"))
+    expect rows.map(cells => "{cells[0]} {cells[3]}")
       == ["'MAR12 '1-JAN", "'MAR12 'OCT-4", "'MAR12 'SEPT2", "'MAR12 Cage total"]
   })
 }
@@ -95,7 +92,7 @@ fn sheet_of(admin: TestClient, barcodes: [Text], cage: Int) -> List<List<Text>> 
   }
 
   _ = seal(admin, cage)
-  csv.rows(admin.get("/routes/north/cages/{cage}/manifest.csv").body, ',')[1..]
+  csv_rows(download_csv(admin, cage))
 }
 
 test "the CSV has a carrier's barcode as it is, and marks one that a spreadsheet might change" {
@@ -172,9 +169,8 @@ test "a route's code is marked even if it looks like a carrier's barcode" {
     _ = scan(admin, "AB12345", 100, "AB12345")
     _ = seal(admin, 1, "AB12345")
 
-    rows = csv.rows(admin.get("/routes/AB12345/cages/1/manifest.csv").body, ',')
-    expect rows[1..].map(cells => "{cells[0]} {cells[3]}")
-      == ["'AB12345 AB12345", "'AB12345 Cage total"]
+    rows = csv_rows(download_csv(admin, 1, "AB12345"))
+    expect rows.map(cells => "{cells[0]} {cells[3]}") == ["'AB12345 AB12345", "'AB12345 Cage total"]
   })
 }
 
@@ -184,9 +180,8 @@ test "each cage's CSV has its own parcels" {
     for (barcode, grams) in [("c", 700), ("d", 800)] { _ = scan(admin, barcode, grams, "south") }
     _ = seal(admin, 2, "south")
 
-    file = admin.get("/routes/south/cages/2/manifest.csv")
-    rows = csv.rows(file.body.trim_prefix("\u{feff}"), ',')
-    expect rows[1..].map(cells => "{cells[0]} {cells[1]} {cells[3..].join(" ")}")
+    rows = csv_rows(download_csv(admin, 2, "south"))
+    expect rows.map(cells => "{cells[0]} {cells[1]} {cells[3..].join(" ")}")
       == ["south 2 d 1 800", "south 2 Cage total 1 800"]
   })
 }

@@ -7,7 +7,7 @@ import ../main { with_server }
 import ./helpers {
   add_scanner, add_supervisor, check_in, hold_route, id_of, log_in, look_up, move, outcome,
   password_of, put_route, scan, scanner_names, scanner_with, seal, stored_lines, take_out,
-  try_add_scanner, try_add_supervisor, try_change_password, try_log_in, with_depot,
+  try_add_scanner, try_add_supervisor, try_change_password, try_log_in, with_depot, with_key,
 }
 
 with main
@@ -280,11 +280,10 @@ test "once a person's removal is answered, no request by their scanners is still
 test "a scanner's key or a password is never stored, logged or shown again" {
   with_depot(admin => {
     since = checkpoint()
-    ann = add_supervisor(admin.with_header("idempotency-key", "ann"), "ann")
-    keyed = ann.with_header("idempotency-key", "dock 1")
+    ann = add_supervisor(with_key(admin, "ann"), "ann")
+    keyed = with_key(ann, "dock 1")
     key = try_add_scanner(keyed, "dock 1", password_of("ann")).text_at("key")
-    expect scan(as_user("dock 1").with_header("authorization", "Bearer {key}"), "a", 1).status()
-      == 200
+    expect scan(scanner_with(key, "dock 1"), "a", 1).status() == 200
 
     later = [
       try_add_scanner(keyed, "dock 1", password_of("ann")),

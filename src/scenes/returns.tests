@@ -1,14 +1,12 @@
 // Parcels that come back: check-ins, holds, releases and later trips.
 import tasks
 import time
-import server/db
 import server/scenarios { wait }
-import server/test_db
 import ../main { with_server }
 import ./helpers {
   add_scanner, check_in, contents_in, first_truck, get_ahead_of_job, go_round, left_ats,
   listed_back, log_in, look_up, manifest, move, outcome, pass_departure, put_route, record_of,
-  release, scan, seal, send_truck, state, take_out, told, with_depot,
+  release, run_sql, scan, seal, send_truck, state, take_out, told, with_depot,
 }
 
 with main
@@ -166,13 +164,7 @@ test "parcels that came back at the same time are listed by barcode" {
   with_depot(admin => {
     for barcode in ["c", "a", "B", "b", "-"] { _ = scan(admin, barcode, 100) }
     pass_departure()
-    with db.Pool = db.new_pool(), db.Db = test_db.of_scene() {
-      db.transaction(
-        tx => tx.execute(
-          "insert into parcel_return select barcode, trip, 'not_home', now(), false from parcel"
-        )
-      )
-    }
+    run_sql("insert into parcel_return select barcode, trip, 'not_home', now(), false from parcel")
 
     expect listed_back(admin) == ["-", "B", "a", "b", "c"]
   })

@@ -2,12 +2,11 @@
 import sql
 import server/db { Schema }
 import server/scenarios { TestClient }
-import server/test_db
 import ../database
 import ../main { with_upgraded_server }
 import ./helpers {
   check_in, correct, first_truck, id_of, left_ats, log_in, manifest, manifest_in, outcome,
-  pass_departure, put_route, scan, state, stored_lines, told, with_key,
+  pass_departure, put_route, run_sql, scan, state, stored_lines, told, with_key,
 }
 
 with main
@@ -90,9 +89,7 @@ test "a key that an older build used is still used up" {
   with_upgraded_server(database.Migrations.steps[..27], [old_keys], () => {
     admin = log_in("admin")
     id = id_of(admin, "admin")
-    with db.Pool = db.new_pool(), db.Db = test_db.of_scene() {
-      db.transaction(tx => tx.execute("update acted_once set who = {id}"))
-    }
+    run_sql("update acted_once set who = {id}")
 
     _ = put_route(admin, "north")
     _ = scan(admin, "b", 500)
