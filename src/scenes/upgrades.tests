@@ -11,6 +11,17 @@ import ./helpers {
 
 with main
 
+// Returns the migrations that come before the first whose SQL has these words. A step doesn't show
+// its name, so it can't be found by that.
+fn migrations_before(words: Str) -> List<db.Step> {
+  steps = database.Migrations.steps
+  count = steps.find_where(step => step.statement().with_placeholders().contains(words))
+    else panic("a migration says {words}")
+  steps[..count]
+}
+
+// ## From a build without returns
+
 // What the build before `left_at` could have stored. On "north", a departure sealed cage 1 and a
 // supervisor cage 2, and cage 3 is open. On "south", the supervisor's came before the departure's.
 const old_rows: [Sql] = [
@@ -36,7 +47,8 @@ const old_rows: [Sql] = [
 ]
 
 fn with_old_depot(scene: fn(TestClient)) {
-  with_upgraded_server(database.Migrations.steps[..16], old_rows, () => scene(log_in("admin")))
+  migrations = migrations_before("alter table cage add left_at")
+  with_upgraded_server(migrations, old_rows, () => scene(log_in("admin")))
 }
 
 test "an older build's cage left with the departure that sealed it, or else goes with the next" {
@@ -63,7 +75,10 @@ test "an older build's parcel is checked in and goes out again, once its cage ha
   })
 }
 
-// The hashes that the build before src/retries.stet stored for `old_requests`, without its replies.
+// ## From a build that tried refused requests afresh
+
+// The rows that it stored for `old_requests`, without its replies. Each has a hash of the key and a
+// hash of the request. The admin has no id until the server starts, so the test fills in `who`.
 const old_keys: Sql = """
   insert into acted_once (who, key, sum, status, rank, outcome)
   select 'admin', repeat(chr(10), 2) || key, decode(sum, 'hex'), status, 1, outcome from (values
@@ -86,7 +101,7 @@ const old_requests: [(Str, Str, Str)] = [
 ]
 
 test "a key that an older build used is still used up" {
-  with_upgraded_server(database.Migrations.steps[..27], [old_keys], () => {
+  with_upgraded_server(migrations_before("update acted_once set outcome"), [old_keys], () => {
     admin = log_in("admin")
     id = id_of(admin, "admin")
     run_sql("update acted_once set who = {id}")
