@@ -49,18 +49,17 @@ fn with_tables(f: fn(db.Database)) {
 fn try_write(database: db.Database, write: sql.Statement) -> Text {
   with db.Pool = db.new_pool(), db.Db = database {
     db.transaction(tx => tx.execute(write)) catch e {
-      return if e.code == "P0001" {
-        "{e.status} raised by a trigger"
-      } else {
-        "{e.status} {e.detail()}"
-      }
+      is_raised = e.code == "P0001"  // That's Postgres's code for a `raise`.
+      return if is_raised { "{e.status} raised by a trigger" } else { "{e.status} {e.detail()}" }
     }
   }
 
   "saved"
 }
 
-const sealed = "500 raised by a trigger"
+// The library doesn't say which of the triggers in src/database.stet refused a write, so they all
+// look like this. It does name a `db_rules` rule.
+const raised_by_trigger = "500 raised by a trigger"
 const changed_cage = "500 it broke the rule cage_changes_only_by_sealing_or_leaving"
 
 test "no write puts a parcel in a second cage" {
@@ -84,7 +83,9 @@ test "no write changes what a sealed cage holds" {
     "update parcel set cage = 3 - cage",
   ]
 
-  with_tables(database => for write in writes { expect try_write(database, write) == sealed })
+  with_tables(
+    database => for write in writes { expect try_write(database, write) == raised_by_trigger }
+  )
 }
 
 test "a write that overlaps a seal waits for it, and is refused" {
@@ -105,7 +106,7 @@ test "a write that overlaps a seal waits for it, and is refused" {
       },
     )
 
-    expect outcome == sealed
+    expect outcome == raised_by_trigger
   })
 }
 
@@ -173,15 +174,12 @@ fn cage_again(database: db.Database, trip: Int, route: Str = "south", cage: Int 
   try_write(database, "insert into parcel values ('gone', {route}, {cage}, 400, {trip})")
 }
 
-const not_back = "500 raised by a trigger"
-
 test "no write checks in a parcel whose cage hasn't left" {
   with_tables(database => {
-    not_left = "500 raised by a trigger"
-    expect check_in(database, "gone", 1) == not_left
+    expect check_in(database, "gone", 1) == raised_by_trigger
     expect try_write(database, "{send_off}") == "saved"
     for (barcode, trip) in [("here", 1), ("gone", 2), ("other", 1)] {
-      expect check_in(database, barcode, trip) == not_left
+      expect check_in(database, barcode, trip) == raised_by_trigger
     }
 
     expect check_in(database, "gone", 1) == "saved"
@@ -191,13 +189,14 @@ test "no write checks in a parcel whose cage hasn't left" {
 test "no write sends a parcel out again, except once for each return that isn't held" {
   with_tables(database => {
     expect try_write(database, "{send_off}") == "saved"
-    expect cage_again(database, 2) == not_back
-    expect try_write(database, "update parcel set trip = 2 where barcode = 'here'") == not_back
+    expect cage_again(database, 2) == raised_by_trigger
+    expect try_write(database, "update parcel set trip = 2 where barcode = 'here'")
+      == raised_by_trigger
 
     expect check_in(database, "gone", 1, is_held: true) == "saved"
-    expect cage_again(database, 2) == not_back
+    expect cage_again(database, 2) == raised_by_trigger
     expect try_write(database, "update parcel set barcode = 'gone', trip = 2 where cage = 2")
-      == not_back
+      == raised_by_trigger
 
     expect try_write(database, "update parcel_return set is_held = false") == "saved"
     expect cage_again(database, 2) == "saved"
@@ -206,7 +205,7 @@ test "no write sends a parcel out again, except once for each return that isn't 
         == "409 it already exists (violates parcel_pkey)"
     }
 
-    expect cage_again(database, 3, "north", 2) == not_back
+    expect cage_again(database, 3, "north", 2) == raised_by_trigger
     expect cage_again(database, 0, "north", 2).contains("parcel_trip_check")
   })
 }
@@ -230,7 +229,8 @@ test "no write changes a return, or the cage that it left in" {
     expect try_write(database, "delete from parcel_return")
       == "500 it broke the rule return_is_never_deleted"
     expect try_write(database, "truncate parcel_return") == "500 it failed"
-    expect try_write(database, "delete from parcel where barcode = 'gone'") == sealed
-    expect try_write(database, "update parcel set trip = 2 where barcode = 'gone'") == sealed
+    expect try_write(database, "delete from parcel where barcode = 'gone'") == raised_by_trigger
+    expect try_write(database, "update parcel set trip = 2 where barcode = 'gone'")
+      == raised_by_trigger
   })
 }
