@@ -28,7 +28,43 @@ pub fn with_upgraded_server(migrations: [db.Step], inserts: [Sql], scene: fn()) 
 
 // ## Starting
 
-// A new migration can make the faults above miss, so this tries each point of a start.
+// The database is out of reach for just long enough to end every connection.
+fn reset_connections() {
+  set_peer("sql", :down, optional: true)
+  _ = tasks.sleep(10ms)
+  set_peer("sql", :ok)
+}
+
+fn is_waiting_for_accounts() -> Bool {
+  waits =
+    test_db.rows("select 1 from pg_locks where relation = 'st_member'::regclass and not granted")
+  not waits.is_empty()
+}
+
+// A starting server reads the table of accounts only to add the admin, so a lock on that table
+// stops it right there. The reset ends the lock's own transaction too.
+test "the server starts even if its connection is reset as it adds the admin" {
+  with_server(() => {
+    kill()
+    _ = tasks.all(
+      () => with db.Pool = db.new_pool(), db.Db = test_db.of_scene() {
+        expect db.transaction_no_retry(tx => {
+          tx.execute("lock table st_member")
+          expect becomes_true(2s, is_waiting_for_accounts)
+          reset_connections()
+        }) fails _
+      },
+      () => {
+        _ = tasks.sleep(500ms)
+        start([])
+      },
+    )
+
+    expect becomes_true(1m, () => try_log_in("admin", password_of("admin")).end is :status(200))
+  })
+}
+
+// The database is slowed, so that the reset can come at each point of a start.
 test "the server starts whenever its connections are reset" {
   set_time_limit(5m)
   with_server(() => {
@@ -38,9 +74,7 @@ test "the server starts whenever its connections are reset" {
       () => start([]),
       () => {
         _ = tasks.sleep(100ms * each(0..30))
-        set_peer("sql", :down, optional: true)
-        _ = tasks.sleep(10ms)
-        set_peer("sql", :ok)
+        reset_connections()
       },
     )
 

@@ -77,7 +77,11 @@ test "whatever fails, a departure seals each of its cages" {
   depart_with_faults()
 }
 
-test "the server starts even if its connection is reset as it adds the admin" {
+// `simulate` mostly tries one fault at a time, so this keeps a run that had several. When it was
+// found, they were short reads, two power losses and a reset of every connection. An edit can shift
+// them, and `stet test -v` prints what they are now. The cages have to be sealed wherever they
+// land.
+test "a departure seals each of its cages through several faults in a row" {
   depart_with_faults(
     "random_fault(step, 1), random_fault(step, 4), random_fault(step, 9), random_fault(step, 13), random_fault(step, 15), order(4096808000), dice(1024202)"
   )
