@@ -5,8 +5,8 @@ import server/test_db
 import ../main
 import ./helpers {
   check_in, correct, first_truck, get_ahead_of_job, go_round, left_ats, manifest, move, outcome,
-  pass_departure, put_route, queue_over_departure, release, run_sql, scan, seal, take_out,
-  with_depot,
+  pass_departure, put_route, queue_over_departure, release, run_sql, scan, seal, send_truck,
+  take_out, with_depot,
 }
 
 with main
@@ -81,6 +81,21 @@ test "open cages wait for a truck whose time has been made later" {
     expect later.text_at("next_departure") == "2027-03-01T19:00:00.000Z"
     move_clock(9h + 30m)
     expect outcome(scan(admin, "b", 100)) == "north 1"
+  })
+}
+
+test "putting a route's usual time back after an early truck sends a second one that day" {
+  with_depot(admin => {
+    _ = scan(admin, "TA", 400)
+    _ = seal(admin, 1)
+    _ = scan(admin, "TB", 300)
+    early = send_truck(admin)
+    usual = put_route(admin, "north").text_at("next_departure")
+    expect usual == "2027-03-01T18:00:00.000Z"
+    expect outcome(scan(admin, "TC", 200)) == "north 3"
+
+    pass_departure()
+    expect left_ats(admin) == [early, early, usual]
   })
 }
 

@@ -8,7 +8,7 @@ import ../main { with_server }
 import ./helpers {
   add_scanner, check_in, contents_in, correct, csv_rows, download_csv, get_ahead_of_job, go_round,
   left_ats, listed_back, log_in, look_up, manifest, move, outcome, pass_departure, put_route,
-  release, run_sql, scan, send_truck, state, stored_lines, take_out, with_depot, with_key,
+  release, run_sql, scan, send_truck, state, stored_lines, take_out, told, with_depot, with_key,
 }
 import ./steps { Step, send }
 
@@ -160,6 +160,16 @@ test "a retry is recognized with its fields swapped" {
   })
 }
 
+test "another call isn't a retry, even with the very same body" {
+  with_depot(admin => {
+    keyed = with_key(admin, "t4")
+    _ = scan(admin, "TA", 400)
+    expect release(keyed, "TA").status() == 200
+    expect outcome(take_out(keyed, "TA")) == "409 key_reused"
+    expect outcome(look_up(admin, "TA")) == "north 1"
+  })
+}
+
 type Layout = reversed | spaced | escaped
 
 // Writes a JSON object, in which a value that's all digits is a number.
@@ -238,6 +248,31 @@ test "a 400, a 401 or a failure leaves its key unused" {
     get_ahead_of_job()
     expect scan(keyed, "b", 100).status() == 500
     expect outcome(scan(keyed, "b", 100, "south")) == "south 1"
+  })
+}
+
+test "a bad body gets 400 even under a used key, which keeps its first answer" {
+  with_depot(admin => {
+    keyed = with_key(add_scanner(admin, "dock 1"), "t3")
+    scanned = scan(keyed, "TA", 400)
+    expect told(scanned) == "north 1, new"
+
+    with_note = `{"barcode":"TA","grams":400,"route":"north","note":"fragile"}`
+    expect scan(keyed, "TA", 0).status() == 400 and keyed.post("/scans", with_note).status() == 400
+    expect scan(keyed, "TA", 400).body == scanned.body
+  })
+}
+
+test "a supervisor's releases, scans and changes to routes all use up the same keys" {
+  with_depot(admin => {
+    (t1, t2) = (with_key(admin, "t1"), with_key(admin, "t2"))
+    expect outcome(release(t1, "TZ")) == "404 unknown_parcel"
+    expect outcome(put_route(t1, "mole")) == "409 key_reused"
+    expect outcome(admin.get("/routes/mole/cages")) == "404 unknown_route"
+
+    expect put_route(t2, "mole").status() == 200
+    expect outcome(scan(t2, "TZ", 100, "mole")) == "409 key_reused"
+    expect outcome(look_up(admin, "TZ")) == "404 unknown_parcel"
   })
 }
 

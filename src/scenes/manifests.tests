@@ -185,3 +185,13 @@ test "each cage's CSV has its own parcels" {
       == ["south 2 d 1 800", "south 2 Cage total 1 800"]
   })
 }
+
+test "the CSV can put a mark inside a barcode, and the JSON never does" {
+  with_depot(admin => {
+    _ = put_route(admin, "north", max_grams: 10_000, max_parcels: 5)
+    expect sheet_of(admin, [",,@", "AB;@1"], 1).map(cells => cells[3])
+      == [",,'@", "'AB;'@1", "Cage total"]
+    listed = manifest(admin, 1)
+    expect [0, 1].map(i => listed.text_at("parcels.{i}.barcode")) == [",,@", "AB;@1"]
+  })
+}

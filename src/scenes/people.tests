@@ -67,6 +67,16 @@ test "a new password or a logout ends a session" {
   })
 }
 
+test "a new password doesn't stop that person's scanners" {
+  with_depot(admin => {
+    tess = add_supervisor(admin, "tess")
+    scanner = add_scanner(tess, "dock 1")
+    expect try_change_password(tess, "known to tess alone").status() == 200
+    expect tess.get("/routes").status() == 401
+    expect outcome(scan(scanner, "TB", 300)) == "north 1"
+  })
+}
+
 // ## Removing a person
 
 // Restarts the server with this ADMIN_NAME, and logs that admin in.

@@ -47,6 +47,16 @@ test "a barcode may have any punctuation" {
   })
 }
 
+test "upper and lower case differ, in a barcode and in a route's code" {
+  with_depot(admin => {
+    _ = put_route(admin, "North")
+    _ = scan(admin, "TC", 200, "north")
+    expect outcome(scan(admin, "tc", 200, "North")) == "North 1"
+    expect outcome(look_up(admin, "TC")) == "north 1"
+    expect outcome(scan(admin, "TD", 200, "NORTH")) == "404 unknown_route"
+  })
+}
+
 test "a cage keeps the caps that it was opened with" {
   with_depot(admin => {
     _ = scan(admin, "a", 500)
