@@ -9,7 +9,7 @@ import server/members { PasswordHash }
 import server/members_sql
 import server/verbs { Verbs }
 import ./access { Admin, Supervisor, accounts }
-import ./routes { Paging }
+import ./lists { Paging }
 import ./scanners
 
 pub fn add_routes(edit router: http.Router<Text>) {

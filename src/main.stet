@@ -15,10 +15,13 @@ import server/session_sql
 import ./access
 import ./accounts
 import ./database
+import ./departures
 import ./depot
+import ./locks
 import ./manifests
 import ./parcels
 import ./returns
+import ./route_calls
 import ./routes
 import ./scanners
 
@@ -29,27 +32,29 @@ claim never uses Db.write except [
   parcels.lock_parcel,
   returns.add_return,
   returns.release,
-  routes.put_route,
-  routes.catch_up,
+  route_calls.put_route,
+  departures.catch_up,
   scanners.add_scanner,
   scanners.remove_scanner,
   scanners.remove_added_by,
 ]
 
-claim never uses access.cages_at_depot except [routes.catch_up]
+claim never uses access.cages_at_depot except [departures.catch_up]
 
 // A refusal rolls its request's work back, so only these send a truck off. They refuse nothing.
-claim never uses routes.catch_up except [
-  routes.depart_on_time,
-  routes.after_due_trucks,
-  routes.put_route,
+claim never uses departures.catch_up except [
+  departures.depart_on_time,
+  departures.after_due_trucks,
+  route_calls.put_route,
 ]
 
 // No cage is changed until the transaction has locked all of the change's routes in one go, and has
 // found that no truck is due. The last case is a departure's own seals.
-claim before depot.update(_, chosen, _) inside db.change, db.transaction, routes.depart_on_time {
-  (any routes.lock(_, code) returned _ { are_all_on(chosen, [code]) })
-    or (any routes.lock_for_move(_, from, to) returned _ { are_all_on(chosen, [from, to]) })
+claim before depot.update(_, chosen, _) inside db.change,
+    db.transaction,
+    departures.depart_on_time {
+  (any locks.lock(_, code) returned _ { are_all_on(chosen, [code]) })
+    or (any locks.lock_for_move(_, from, to) returned _ { are_all_on(chosen, [from, to]) })
     or any routes.is_due(route, _) returned true { are_all_on(chosen, [route.code.value]) }
 }
 
@@ -63,9 +68,9 @@ spec fn is_on(cage: depot.CageId?, codes: [Str]) -> Bool {
 }
 
 // A truck is only judged by its locked row, and by a time that was read after taking the locks.
-claim before routes.is_due(route, now) inside db.change, db.transaction, routes.depart_on_time {
-  (any routes.lock_row(_, _) returned some(locked) { locked == route })
-    and after routes.lock_row(_, _) returned _ {
+claim before routes.is_due(route, now) inside db.change, db.transaction, departures.depart_on_time {
+  (any locks.lock_row(_, _) returned some(locked) { locked == route })
+    and after locks.lock_row(_, _) returned _ {
       any Clock.now() returned time { time <= now }
     }
 }
@@ -85,7 +90,7 @@ fn add_routes(edit router: http.Router<Text>) {
 
   accounts.add_routes(edit router)
   scanners.add_routes(edit router)
-  routes.add_routes(edit router)
+  route_calls.add_routes(edit router)
   parcels.add_routes(edit router)
   returns.add_routes(edit router)
   manifests.add_routes(edit router)

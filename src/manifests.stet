@@ -10,8 +10,11 @@ import server/sheets
 import server/verbs { Verbs }
 import ./access { Supervisor }
 import ./cages { Grams, Manifest, Sealer }
+import ./departures
 import ./depot { CageId, Chosen }
-import ./routes { Paging, RouteCode }
+import ./lists { Paging }
+import ./locks
+import ./routes { RouteCode }
 
 pub fn add_routes(edit router: http.Router<Text>) {
   router.read("GET /routes/:route/cages", list_cages)
@@ -65,7 +68,7 @@ fn list_cages(_: Supervisor, route: RouteCode, filter: Filter, paging: Paging) -
     })
   }
 
-  routes.wait_for_trucks(routes.named(route))
+  departures.wait_for_trucks(routes.named(route))
   db.snapshot(tx => {
     _ = routes.find(edit tx, route)
     tx.page<Summary>(rows, "cage desc", paging.page())
@@ -76,7 +79,7 @@ data Line is Json, Row { barcode: Text, grams: Grams }
 data Contents is Json { summary: format.Flat<Summary>, parcels: List<Line> }
 
 fn show_cage(_: Supervisor, route: RouteCode, number: Int) -> Contents {
-  routes.wait_for_trucks(routes.named(route))
+  departures.wait_for_trucks(routes.named(route))
   db.snapshot(tx => Contents {
     summary: format.Flat(summary_of(edit tx, route, number)),
     parcels: lines_of(edit tx, route, number),
@@ -103,11 +106,11 @@ data ManifestView is Json {
 }
 
 fn seal(_: Supervisor, route: RouteCode, number: Int) -> ManifestView {
-  routes.after_due_trucks(() => db.transaction(tx => seal_cage(edit tx, route, number)))
+  departures.after_due_trucks(() => db.transaction(tx => seal_cage(edit tx, route, number)))
 }
 
 fn seal_cage(edit tx: Tx, route: RouteCode, number: Int) -> ManifestView {
-  _ = routes.lock(edit tx, route)
+  _ = locks.lock(edit tx, route)
   now = Clock.now()
   depot.update(edit tx, Chosen { named: CageId { route, number } }, loaded => {
     loaded.named.seal(now, :supervisor)
@@ -117,7 +120,7 @@ fn seal_cage(edit tx: Tx, route: RouteCode, number: Int) -> ManifestView {
 }
 
 fn show_manifest(_: Supervisor, route: RouteCode, number: Int) -> ManifestView {
-  routes.wait_for_trucks(routes.named(route))
+  departures.wait_for_trucks(routes.named(route))
   db.snapshot(tx => manifest_of(edit tx, route, number))
 }
 

@@ -8,7 +8,8 @@ import server/kept_replies
 import server/marks
 import server/repeats { SavedResponse }
 import server/row_ids { Searchable }
-import ./routes { TruckDue }
+import ./departures
+import ./locks { TruckDue }
 
 // Like `router.change`, but a repeat is known by its values, a refusal uses up its key just as an
 // acceptance does, and the handler may find a truck due.
@@ -25,7 +26,7 @@ pub inline fn add_change<Body: Json + Input + Owned, R: Reply + Searchable + Own
     // The library compares bytes, so give it the same ones for the same values.
     values = json.encode(body)
     key = repeats.key_sent(call.reading(call.request.with_body(values)))
-    routes.after_due_trucks(() => db.transaction(tx => match tx.claim_key(key) {
+    departures.after_due_trucks(() => db.transaction(tx => match tx.claim_key(key) {
       :first | :lapsed => answer_first(edit tx, call, body, handler)
       :same(kept) => answer_again<R>(edit tx, kept, call.by.role)
       :different(key_reused) => fail key_reused

@@ -8,9 +8,10 @@ import server/row
 import server/verbs { Verbs }
 import ./access { Sorter, Supervisor }
 import ./depot
+import ./lists { Paging }
+import ./locks
 import ./parcels
 import ./retries
-import ./routes { Paging }
 import ./trips { Barcode, Reason, Trip, View }
 
 pub fn add_routes(edit router: http.Router<Text>) {
@@ -26,7 +27,7 @@ pub fn add_routes(edit router: http.Router<Text>) {
 fn lock_known(edit tx: Tx, barcode: Barcode) -> Trip {
   trip = parcels.lock_parcel(edit tx, barcode) else fail depot.error_for(:unknown_parcel)
   if trip.status is not :caged { return trip }
-  _ = routes.lock(edit tx, trip.route.value)
+  _ = locks.lock(edit tx, trip.route.value)
   row.required(trips.latest(edit tx, barcode))
 }
 

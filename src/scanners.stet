@@ -11,7 +11,7 @@ import server/members
 import server/row
 import server/verbs { Verbs }
 import ./access { Supervisor, accounts }
-import ./routes { Paging }
+import ./lists { Paging }
 
 pub fn add_routes(edit router: http.Router<Text>) {
   router.query("GET /scanners", list_scanners)

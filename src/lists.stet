@@ -1,0 +1,5 @@
+// What the calls that reply with a list share.
+import server/owned
+
+// Reads a list's `after` and `limit` from the query string.
+pub type Paging = owned.Wanted<100>
