@@ -1,4 +1,5 @@
-// Sending a route's truck off when it's due, which seals its open cages.
+// Sending a route's truck off. `send_off_if_due` does the work, for whoever finds the truck due
+// first. That's usually the background job, but it may be a request that changes something.
 import error
 import sql
 import tasks
@@ -11,33 +12,38 @@ import ./locks { TruckDue }
 import ./routes { Route }
 import ./schedule
 
-pub fn run_departures() {
-  jobs_sql.times(access.routes_for_job(), "next_departure", key: "code").when_due(depart_on_time)
+// ## The job
+
+pub fn run_job() {
+  jobs_sql.times(access.routes_for_job(), "next_departure", key: "code").when_due(depart_for_job)
 }
 
-fn depart_on_time(_: Text, edit tx: Tx, code: Str) {
-  route = row.required(locks.lock_row(edit tx, code))
+fn depart_for_job(_: Text, edit tx: Tx, code: Str) {
+  route = row.required(locks.lock_route_row(edit tx, code))
 
   // This server's clock may be behind the one that found the truck to be due.
-  _ = catch_up(edit tx, route, max(Clock.now(), route.next_departure))
+  _ = send_off_if_due(edit tx, route, max(Clock.now(), route.next_departure))
 }
+
+// ## Requests that come before the job
 
 // Runs a transaction that locks routes. Whenever that finds a truck due, this sends the truck off
 // and runs it again. The departure has a transaction of its own, so a refusal can't roll it back.
 pub inline fn after_due_trucks<R: Owned>(change: fn() -> R fails TruckDue | error.Error) -> R {
   loop {
     return change() catch TruckDue(due) {
-      db.beside_the_request(() => db.transaction(tx => depart_if_due(edit tx, due.code)))
+      db.beside_the_request(() => db.transaction(tx => depart_for_request(edit tx, due.code)))
       continue
     }
   }
 }
 
-fn depart_if_due(edit tx: Tx, code: Str) {
-  claim before catch_up(_, _, now) { is_from_clock(now) }
+// Unlike the job, this goes by the clock alone. The truck may have gone since the request saw it.
+fn depart_for_request(edit tx: Tx, code: Str) {
+  claim before send_off_if_due(_, _, now) { is_from_clock(now) }
 
-  route = row.required(locks.lock_row(edit tx, code))
-  _ = catch_up(edit tx, route, Clock.now())
+  route = row.required(locks.lock_route_row(edit tx, code))
+  _ = send_off_if_due(edit tx, route, Clock.now())
 }
 
 // A read can't send a truck off, so this waits for the job to, if any of these routes' is due. It
@@ -50,10 +56,12 @@ pub fn wait_for_trucks(routes: sql.Rows<Routes>) {
   }
 }
 
+// ## The departure itself
+
 // If a locked route's truck is due, seals its open cages and sends all of its cages off. Returns it
 // with its next departure. Read `now` once the route is locked, since its truck may leave during
 // the wait.
-pub fn catch_up(edit tx: Tx, route: Route, now: Moment) -> Route {
+pub fn send_off_if_due(edit tx: Tx, route: Route, now: Moment) -> Route {
   claim if succeeds { result.next_departure > now }
 
   // A truck leaves only if it's due at `now`, which is up to the caller.

@@ -9,25 +9,26 @@ pub data TruckDue { code: Text }
 // Makes changes to the route's cages take turns, so that the cage which one of them finds to be
 // current still is when it commits. It fails with `TruckDue` if the truck is, so no parcel goes in
 // or out after the departure time, however late the job is.
-pub fn lock(edit tx: Tx, code: Str) -> Route {
-  claim if succeeds { is_caught_up(code) }
+pub fn lock_route(edit tx: Tx, code: Str) -> Route {
+  claim if succeeds { is_locked_and_not_due(code) }
 
-  locked = lock_row(edit tx, code)
+  locked = lock_route_row(edit tx, code)
   require_not_due(locked, Clock.now())
 }
 
-// Like `lock` for both routes, and returns `to`. It takes them in the order of their codes, so that
-// moves in opposite directions don't wait for each other.
-pub fn lock_for_move(edit tx: Tx, from: Str, to: Str) -> Route {
-  claim if succeeds { is_caught_up(from) and is_caught_up(to) }
-  claim before lock_row(_, _) { not routes.is_due called }
-  claim before lock_row(_, code) {
-    every lock_row(_, earlier) returned _ { earlier < code }
+// Like `lock_route` for the route that a parcel is on and the one that it's sent to, and returns
+// `to`. It takes them in the order of their codes, so that requests in opposite directions don't
+// wait for each other.
+pub fn lock_both_routes(edit tx: Tx, from: Str, to: Str) -> Route {
+  claim if succeeds { is_locked_and_not_due(from) and is_locked_and_not_due(to) }
+  claim before lock_route_row(_, _) { not routes.is_due called }
+  claim before lock_route_row(_, code) {
+    every lock_route_row(_, earlier) returned _ { earlier < code }
   }
 
-  if from == to { return lock(edit tx, to) }
-  first = lock_row(edit tx, if from < to { from } else { to })
-  second = lock_row(edit tx, if from < to { to } else { from })
+  if from == to { return lock_route(edit tx, to) }
+  first = lock_route_row(edit tx, if from < to { from } else { to })
+  second = lock_route_row(edit tx, if from < to { to } else { from })
   (source, destination) = if from < to { (first, second) } else { (second, first) }
 
   // The first route's truck may have left while this waited for the second lock. The source comes
@@ -43,14 +44,15 @@ fn require_not_due(locked: Route?, now: Moment) -> Route {
   route
 }
 
-spec fn is_caught_up(code: Str) -> Bool {
-  any lock_row(_, wanted) returned some(route) {
+spec fn is_locked_and_not_due(code: Str) -> Bool {
+  any lock_route_row(_, wanted) returned some(route) {
     wanted == code and any routes.is_due(judged, now) returned false {
       judged == route and now < route.next_departure
     }
   }
 }
 
-pub fn lock_row(edit tx: Tx, code: Str) -> Route? {
+// Just takes the lock, for a caller that sends the truck off itself if it's due.
+pub fn lock_route_row(edit tx: Tx, code: Str) -> Route? {
   tx.find_for_update<Route>(access.routes(), code)
 }

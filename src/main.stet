@@ -26,24 +26,24 @@ import ./routes
 import ./scanners
 
 // These are all of our own writes. Only the first may touch a cage, a parcel or a manifest, except
-// that `catch_up` notes when a cage left.
+// that `send_off_if_due` notes when a cage left.
 claim never uses Db.write except [
   depot.update,
   parcels.lock_parcel,
   returns.add_return,
   returns.release,
   route_calls.put_route,
-  departures.catch_up,
+  departures.send_off_if_due,
   scanners.add_scanner,
   scanners.remove_scanner,
   scanners.remove_added_by,
 ]
 
-claim never uses access.cages_at_depot except [departures.catch_up]
+claim never uses access.cages_at_depot except [departures.send_off_if_due]
 
 // A refusal rolls its request's work back, so only these send a truck off. They refuse nothing.
-claim never uses departures.catch_up except [
-  departures.depart_on_time,
+claim never uses departures.send_off_if_due except [
+  departures.depart_for_job,
   departures.after_due_trucks,
   route_calls.put_route,
 ]
@@ -52,9 +52,9 @@ claim never uses departures.catch_up except [
 // found that no truck is due. The last case is a departure's own seals.
 claim before depot.update(_, chosen, _) inside db.change,
     db.transaction,
-    departures.depart_on_time {
-  (any locks.lock(_, code) returned _ { are_all_on(chosen, [code]) })
-    or (any locks.lock_for_move(_, from, to) returned _ { are_all_on(chosen, [from, to]) })
+    departures.depart_for_job {
+  (any locks.lock_route(_, code) returned _ { are_all_on(chosen, [code]) })
+    or (any locks.lock_both_routes(_, from, to) returned _ { are_all_on(chosen, [from, to]) })
     or any routes.is_due(route, _) returned true { are_all_on(chosen, [route.code.value]) }
 }
 
@@ -68,9 +68,9 @@ spec fn is_on(cage: depot.CageId?, codes: [Str]) -> Bool {
 }
 
 // A truck is only judged by its locked row, and by a time that was read after taking the locks.
-claim before routes.is_due(route, now) inside db.change, db.transaction, departures.depart_on_time {
-  (any locks.lock_row(_, _) returned some(locked) { locked == route })
-    and after locks.lock_row(_, _) returned _ {
+claim before routes.is_due(route, now) inside db.change, db.transaction, departures.depart_for_job {
+  (any locks.lock_route_row(_, _) returned some(locked) { locked == route })
+    and after locks.lock_route_row(_, _) returned _ {
       any Clock.now() returned time { time <= now }
     }
 }

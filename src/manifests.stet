@@ -110,7 +110,7 @@ fn seal(_: Supervisor, route: RouteCode, number: Int) -> ManifestView {
 }
 
 fn seal_cage(edit tx: Tx, route: RouteCode, number: Int) -> ManifestView {
-  _ = locks.lock(edit tx, route)
+  _ = locks.lock_route(edit tx, route)
   now = Clock.now()
   depot.update(edit tx, Chosen { named: CageId { route, number } }, loaded => {
     loaded.named.seal(now, :supervisor)

@@ -98,7 +98,7 @@ fn scan(_: Sorter, edit tx: Tx, new: Scan) -> Directions {
   latest = lock_parcel(edit tx, new.barcode)
   if latest is some(trip) and not trip.is_back() {
     // Nothing moves, but the parcel's own truck may have left.
-    _ = locks.lock_for_move(edit tx, from: trip.route.value, to: new.route)
+    _ = locks.lock_both_routes(edit tx, from: trip.route.value, to: new.route)
     if is_in_sealed_cage(edit tx, trip) { fail depot.error_for(:sealed) }
 
     // Sorters scan twice, and scanners send again when a reply is lost.
@@ -107,7 +107,7 @@ fn scan(_: Sorter, edit tx: Tx, new: Scan) -> Directions {
     return directions_to(trip, is_new_cage: false)
   }
 
-  route = locks.lock(edit tx, new.route)
+  route = locks.lock_route(edit tx, new.route)
   if latest?.status == :held {
     fail error.conflict("That parcel is held until a supervisor releases it.", code: "held")
   }
@@ -130,7 +130,7 @@ data Move is Json { barcode: Barcode, route: RouteCode }
 // Sends a missorted parcel to the right route. If it's there already, it stays in its cage.
 fn move(_: Sorter, edit tx: Tx, wanted: Move) -> Directions {
   from = lock_in_cage(edit tx, wanted.barcode)
-  route = locks.lock_for_move(edit tx, from: from.route.value, to: wanted.route)
+  route = locks.lock_both_routes(edit tx, from: from.route.value, to: wanted.route)
   if from.route.value == wanted.route {
     if is_in_sealed_cage(edit tx, from) { fail depot.error_for(:sealed) }
     return directions_to(from, is_new_cage: false)
@@ -146,7 +146,7 @@ data Removal is Json { barcode: Barcode }
 // Forgets this trip, so that the parcel can be scanned afresh, as when its true weight won't fit.
 fn take_out(_: Sorter, edit tx: Tx, wanted: Removal) {
   from = lock_in_cage(edit tx, wanted.barcode)
-  _ = locks.lock(edit tx, from.route.value)
+  _ = locks.lock_route(edit tx, from.route.value)
   _ = depot.update(
     edit tx,
     Chosen { named: from.cage_id() },
@@ -159,7 +159,7 @@ data Correction is Json { barcode: Barcode, grams: Grams }
 // Puts a misread weight right, and leaves the parcel in its cage.
 fn correct(_: Sorter, edit tx: Tx, wanted: Correction) -> Directions {
   trip = lock_in_cage(edit tx, wanted.barcode)
-  _ = locks.lock(edit tx, trip.route.value)
+  _ = locks.lock_route(edit tx, trip.route.value)
   depot.update(edit tx, Chosen { named: trip.cage_id() }, loaded => {
     loaded.named.reweigh(wanted.barcode, wanted.grams)
   })

@@ -27,7 +27,7 @@ pub fn add_routes(edit router: http.Router<Text>) {
 fn lock_known(edit tx: Tx, barcode: Barcode) -> Trip {
   trip = parcels.lock_parcel(edit tx, barcode) else fail depot.error_for(:unknown_parcel)
   if trip.status is not :caged { return trip }
-  _ = locks.lock(edit tx, trip.route.value)
+  _ = locks.lock_route(edit tx, trip.route.value)
   row.required(trips.latest(edit tx, barcode))
 }
 

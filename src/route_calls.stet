@@ -16,7 +16,7 @@ import ./schedule { ZoneName }
 pub fn add_routes(edit router: http.Router<Text>) {
   router.query("GET /routes", list_routes)
   router.change("PUT /routes/:code", put_route)
-  router.background(departures.run_departures)
+  router.background(departures.run_job)
 }
 
 data Settings is Json {
@@ -31,14 +31,14 @@ fn list_routes(_: Supervisor, edit tx: Tx, paging: Paging) -> Page<Route> {
 }
 
 fn put_route(_: Supervisor, edit tx: Tx, code: RouteCode, new: Settings) -> Route {
-  claim before departures.catch_up(_, _, now) { departures.is_from_clock(now) }
+  claim before departures.send_off_if_due(_, _, now) { departures.is_from_clock(now) }
 
-  locked = locks.lock_row(edit tx, code)
+  locked = locks.lock_route_row(edit tx, code)
   now = Clock.now()
   var next_departure = schedule.next_departure(new.departure_time, new.time_zone, now)
   if locked is some(earlier) {
     // A new time mustn't call back a truck that has left.
-    route = departures.catch_up(edit tx, earlier, now)
+    route = departures.send_off_if_due(edit tx, earlier, now)
 
     // Nor may the same time send it off twice, if this server's clock is behind another's.
     is_same_time = route.departure_time == new.departure_time and route.time_zone == new.time_zone
