@@ -5,6 +5,7 @@ import sql
 import tasks
 import server/db { Tx }
 import server/jobs_sql
+import server/marks
 import server/row
 import ./access { Routes }
 import ./depot { CageId, Chosen }
@@ -46,10 +47,16 @@ fn depart_for_request(edit tx: Tx, code: Str) {
   _ = send_off_if_due(edit tx, route, Clock.now())
 }
 
-// A read can't send a truck off, so this waits for the job to, if any of these routes' is due. It
-// gives up after 5 s, so that a route whose departure fails can still be looked at.
-pub fn wait_for_trucks(routes: sql.Rows<Routes>) {
-  due = routes.where("next_departure <= {Clock.now()}")
+// Like `db.snapshot`, for a read that a departure of the `shown` routes would change. A read can't
+// send a truck off, so if one is due, this first waits for the job to.
+pub fn snapshot_after_due_trucks<R>(shown: sql.Rows<Routes>, look: marks.Snapshot<Tx, R>) -> R {
+  wait_for_trucks(shown)
+  db.snapshot(look)
+}
+
+// This gives up after 5 s, so that a route whose departure fails can still be looked at.
+fn wait_for_trucks(shown: sql.Rows<Routes>) {
+  due = shown.where("next_departure <= {Clock.now()}")
   for _ in 0..100 {
     if db.one<Text>("select code from {due} limit 1") is none { return }
     _ = tasks.sleep(50ms)

@@ -68,8 +68,7 @@ fn list_cages(_: Supervisor, route: RouteCode, filter: Filter, paging: Paging) -
     })
   }
 
-  departures.wait_for_trucks(routes.named(route))
-  db.snapshot(tx => {
+  departures.snapshot_after_due_trucks(routes.named(route), tx => {
     _ = routes.find(edit tx, route)
     tx.page<Summary>(rows, "cage desc", paging.page())
   })
@@ -79,8 +78,7 @@ data Line is Json, Row { barcode: Text, grams: Grams }
 data Contents is Json { summary: format.Flat<Summary>, parcels: List<Line> }
 
 fn show_cage(_: Supervisor, route: RouteCode, number: Int) -> Contents {
-  departures.wait_for_trucks(routes.named(route))
-  db.snapshot(tx => Contents {
+  departures.snapshot_after_due_trucks(routes.named(route), tx => Contents {
     summary: format.Flat(summary_of(edit tx, route, number)),
     parcels: lines_of(edit tx, route, number),
   })
@@ -120,8 +118,10 @@ fn seal_cage(edit tx: Tx, route: RouteCode, number: Int) -> ManifestView {
 }
 
 fn show_manifest(_: Supervisor, route: RouteCode, number: Int) -> ManifestView {
-  departures.wait_for_trucks(routes.named(route))
-  db.snapshot(tx => manifest_of(edit tx, route, number))
+  departures.snapshot_after_due_trucks(
+    routes.named(route),
+    tx => manifest_of(edit tx, route, number),
+  )
 }
 
 // The sheet is for a spreadsheet, which mustn't take a code for a formula, a number or a date.

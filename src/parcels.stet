@@ -62,8 +62,10 @@ fn cages_to_fill(edit tx: Tx, route: RouteCode) -> Chosen {
 data Wanted is http.Query { barcode: Barcode }
 
 fn find_parcel(_: Sorter, wanted: Wanted) -> View {
-  departures.wait_for_trucks(trips.route_of(wanted.barcode))
-  db.snapshot(tx => trips.view_of(edit tx, wanted.barcode))
+  departures.snapshot_after_due_trucks(
+    trips.route_of(wanted.barcode),
+    tx => trips.view_of(edit tx, wanted.barcode),
+  )
 }
 
 // A sorter's answer. `is_new_cage` tells them to fetch an empty one.
