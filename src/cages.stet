@@ -2,6 +2,7 @@
 import json { Json }
 import maps
 import sql { Row }
+import ./refusals { Refusal }
 
 // The upper limits are far beyond any real cage. All of a cage's parcels are loaded for each scan.
 pub type Grams = Int where 1 <= it <= 1_000_000_000
@@ -36,14 +37,6 @@ pub data Cages {
 }
 
 pub type Placed = in_current | in_new_cage
-
-pub type Refusal =
-  | already_caged
-  | too_heavy
-  | overfills_cage
-  | sealed
-  | unknown_cage
-  | unknown_parcel
 
 // ## Rules
 

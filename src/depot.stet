@@ -1,10 +1,10 @@
 // Every write to a cage or a parcel goes through `update`, so the rules that it claims are proved
 // for every change in the program, including those that are added later.
-import error
 import sql { Row }
 import server/db { Tx }
 import server/db_group
-import ./cages { Cages, Load, Refusal }
+import ./cages { Cages, Load }
+import ./refusals { Refusal }
 
 // Each route numbers its cages from 1.
 pub data CageId is Row { route: Text, number: Int }
@@ -31,7 +31,7 @@ pub fn update<T: Owned>(
     },
     loaded => keep_rules(edit loaded, change),
   ) catch Refusal(refusal) {
-    fail error_for(refusal)
+    fail refusals.error_for(refusal)
   }
 
   outcome
@@ -47,17 +47,6 @@ fn declare_tables(edit load: Load, edit tables: db_group.Tables) {
   tables.row("cage (route, number)", edit load.cage)
   tables.rows_by_text("parcel (route, cage, barcode)", edit load.parcels)
   tables.row("manifest (route, cage)", edit load.manifest)
-}
-
-pub fn error_for(refusal: Refusal) -> error.Error {
-  match refusal {
-    :already_caged => error.conflict("That parcel is already in a cage.", code: "already_caged")
-    :too_heavy => error.new(422, "That parcel is over the route's weight cap.", code: "too_heavy")
-    :overfills_cage => error.new(422, "That would put the cage over its cap.", code: "too_heavy")
-    :sealed => error.conflict("That parcel is in a sealed cage.", code: "sealed")
-    :unknown_parcel => error.new(404, "That parcel isn't in any cage.", code: "unknown_parcel")
-    :unknown_cage => error.new(404, "There's no such cage.", code: "unknown_cage")
-  }
 }
 
 // ## The rules

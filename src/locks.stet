@@ -1,6 +1,7 @@
 // The locks that make changes take turns.
 import server/db { Tx }
 import ./access
+import ./refusals
 import ./routes { Route }
 
 // A change has found that this route's truck is due, and has to start again once it has gone.
@@ -39,7 +40,7 @@ pub fn lock_both_routes(edit tx: Tx, from: Str, to: Str) -> Route {
 }
 
 fn require_not_due(locked: Route?, now: Moment) -> Route {
-  route = locked else fail routes.unknown_route()
+  route = locked else fail refusals.error_for(:unknown_route)
   if routes.is_due(route, now) { fail TruckDue { code: route.code.value } }
   route
 }

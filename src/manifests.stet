@@ -1,6 +1,5 @@
 // A supervisor looks over a route's cages, seals them, and reads their manifests.
 import csv
-import error
 import format
 import json { Json }
 import sql { Row }
@@ -14,6 +13,7 @@ import ./departures
 import ./depot { CageId, Chosen }
 import ./lists { Paging }
 import ./locks
+import ./refusals
 import ./routes { RouteCode }
 
 pub fn add_routes(edit router: http.Router<Text>) {
@@ -53,7 +53,7 @@ fn summaries(route: RouteCode) -> sql.Rows<Summary> {
 
 fn summary_of(edit tx: Tx, route: RouteCode, number: Int) -> Summary {
   tx.one<Summary>("select * from {summaries(route).where("cage = {number}")}")
-    else fail depot.error_for(:unknown_cage)
+    else fail refusals.error_for(:unknown_cage)
 }
 
 type Status = open | sealed
@@ -160,7 +160,7 @@ fn manifest_of(edit tx: Tx, route: RouteCode, number: Int) -> ManifestView {
   _ = summary_of(edit tx, route, number)
   manifest = tx.one<Manifest>(
     "select * from {access.manifests()} where route = {route} and cage = {number}"
-  ) else fail error.conflict("That cage is still open.", code: "not_sealed")
+  ) else fail refusals.error_for(:not_sealed)
 
   ManifestView {
     route,

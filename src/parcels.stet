@@ -1,5 +1,4 @@
 // What a sorter does with a parcel. A barcode may have any punctuation, so it's never in a path.
-import error
 import json { Json }
 import server/db { Tx }
 import server/http
@@ -11,6 +10,7 @@ import ./cages { Grams, Parcel }
 import ./departures
 import ./depot { CageId, Chosen }
 import ./locks
+import ./refusals
 import ./retries
 import ./routes { RouteCode }
 import ./trips { Barcode, Trip, View }
@@ -34,8 +34,8 @@ pub fn lock_parcel(edit tx: Tx, barcode: Barcode) -> Trip? {
 
 // Like `lock_parcel`, for a parcel that has to be in a cage.
 fn lock_in_cage(edit tx: Tx, barcode: Barcode) -> Trip {
-  trip = lock_parcel(edit tx, barcode) else fail depot.error_for(:unknown_parcel)
-  if trip.is_back() { fail depot.error_for(:unknown_parcel) }
+  trip = lock_parcel(edit tx, barcode) else fail refusals.error_for(:unknown_parcel)
+  if trip.is_back() { fail refusals.error_for(:unknown_parcel) }
   trip
 }
 
@@ -101,18 +101,16 @@ fn scan(_: Sorter, edit tx: Tx, new: Scan) -> Directions {
   if latest is some(trip) and not trip.is_back() {
     // Nothing moves, but the parcel's own truck may have left.
     _ = locks.lock_both_routes(edit tx, from: trip.route.value, to: new.route)
-    if is_in_sealed_cage(edit tx, trip) { fail depot.error_for(:sealed) }
+    if is_in_sealed_cage(edit tx, trip) { fail refusals.error_for(:sealed) }
 
     // Sorters scan twice, and scanners send again when a reply is lost.
     is_repeat = trip.route.value == new.route and trip.grams == new.grams
-    if not is_repeat { fail depot.error_for(:already_caged) }
+    if not is_repeat { fail refusals.error_for(:already_caged) }
     return directions_to(trip, is_new_cage: false)
   }
 
   route = locks.lock_route(edit tx, new.route)
-  if latest?.status == :held {
-    fail error.conflict("That parcel is held until a supervisor releases it.", code: "held")
-  }
+  if latest?.status == :held { fail refusals.error_for(:held) }
 
   parcel = Parcel { grams: new.grams, trip: (latest?.number else 0) + 1 }
   placed = depot.update(edit tx, cages_to_fill(edit tx, new.route), loaded => {
@@ -134,7 +132,7 @@ fn move(_: Sorter, edit tx: Tx, wanted: Move) -> Directions {
   from = lock_in_cage(edit tx, wanted.barcode)
   route = locks.lock_both_routes(edit tx, from: from.route.value, to: wanted.route)
   if from.route.value == wanted.route {
-    if is_in_sealed_cage(edit tx, from) { fail depot.error_for(:sealed) }
+    if is_in_sealed_cage(edit tx, from) { fail refusals.error_for(:sealed) }
     return directions_to(from, is_new_cage: false)
   }
 

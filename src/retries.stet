@@ -10,6 +10,7 @@ import server/repeats { SavedResponse }
 import server/row_ids { Searchable }
 import ./departures
 import ./locks { TruckDue }
+import ./refusals
 
 // Like `router.change`, but a repeat is known by its values, a refusal uses up its key just as an
 // acceptance does, and the handler may find a truck due.
@@ -47,7 +48,7 @@ inline fn answer_first<Body, R: Reply + Searchable + Owned>(
   handler: Handler<Body, R>,
 ) -> Response {
   reply = tx.savepoint(nested => handler(call.by, edit nested, body)) catch error.Error(e) {
-    if e.status is not 404 | 409 | 422 { fail e }
+    if not refusals.has_refusal_status(e) { fail e }
 
     // `kept_replies` would let another request take over a refusal's key.
     refusal = http.json_errors(call.request, e)

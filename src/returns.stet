@@ -1,5 +1,4 @@
 // Parcels that come back undelivered. The cages that they left in stay as they were.
-import error
 import json { Json }
 import sql { Row }
 import server/db { Page, Tx }
@@ -7,10 +6,10 @@ import server/http
 import server/row
 import server/verbs { Verbs }
 import ./access { Sorter, Supervisor }
-import ./depot
 import ./lists { Paging }
 import ./locks
 import ./parcels
+import ./refusals
 import ./retries
 import ./trips { Barcode, Reason, Trip, View }
 
@@ -25,7 +24,7 @@ pub fn add_routes(edit router: http.Router<Text>) {
 
 // Locks the parcel, and its route too if its truck might be due.
 fn lock_known(edit tx: Tx, barcode: Barcode) -> Trip {
-  trip = parcels.lock_parcel(edit tx, barcode) else fail depot.error_for(:unknown_parcel)
+  trip = parcels.lock_parcel(edit tx, barcode) else fail refusals.error_for(:unknown_parcel)
   if trip.status is not :caged { return trip }
   _ = locks.lock_route(edit tx, trip.route.value)
   row.required(trips.latest(edit tx, barcode))
@@ -52,10 +51,10 @@ fn check_in(_: Sorter, edit tx: Tx, new: CheckIn) -> View {
   trip = lock_known(edit tx, new.barcode)
   earlier = trips.returns_of(edit tx, new.barcode).map(past => past.reason)
   match trip.status {
-    :caged => fail error.conflict("That parcel's cage hasn't left.", code: "not_left")
+    :caged => fail refusals.error_for(:not_left)
     :left => add_return(edit tx, trip, new.reason, calls_for_hold(new.reason, earlier))
     :returned | :held => if earlier.last() != new.reason {
-      fail error.conflict("That parcel came back for another reason.", code: "already_returned")
+      fail refusals.error_for(:already_returned)
     }
   }
 

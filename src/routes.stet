@@ -1,5 +1,4 @@
 // Delivery routes, each with the caps for its cages and the time when its truck leaves.
-import error
 import json { Json }
 import sql { Row }
 import time { TimeOfDay }
@@ -7,6 +6,7 @@ import server/db { Tx }
 import server/row_ids { Id }
 import ./access { Routes }
 import ./cages { Caps, Grams, ParcelCap }
+import ./refusals
 import ./schedule { ZoneName }
 
 // A code goes in paths and file names as it is.
@@ -30,11 +30,7 @@ Route is Row { keyed_by = ["code"] }
 pub fn Route.caps(self) -> Caps { Caps { max_grams: @max_grams, max_parcels: @max_parcels } }
 
 pub fn find(edit tx: Tx, code: Str) -> Route {
-  tx.find<Route>(access.routes(), code) else fail unknown_route()
-}
-
-pub fn unknown_route() -> error.Error {
-  error.new(404, "There's no such route.", code: "unknown_route")
+  tx.find<Route>(access.routes(), code) else fail refusals.error_for(:unknown_route)
 }
 
 pub fn named(code: Str) -> sql.Rows<Routes> { access.routes().read_only().where("code = {code}") }

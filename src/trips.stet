@@ -7,6 +7,7 @@ import server/row_ids { Id }
 import ./access { Parcels, Routes }
 import ./cages { Grams }
 import ./depot { CageId }
+import ./refusals
 
 // With white space, as when a scanner adds a line ending, one label could pass for two parcels.
 pub type Barcode = Text
@@ -87,7 +88,7 @@ pub data View {
 pub View is Json { writes_null = true }
 
 pub fn view_of(edit tx: Tx, barcode: Str) -> View {
-  trip = latest(edit tx, barcode) else fail depot.error_for(:unknown_parcel)
+  trip = latest(edit tx, barcode) else fail refusals.error_for(:unknown_parcel)
   view = View { barcode: trip.barcode, status: trip.status, returns: returns_of(edit tx, barcode) }
   if trip.is_back() { return view }
   View { ..view, grams: trip.grams, route: trip.route, cage: trip.cage }
