@@ -73,8 +73,15 @@ fn answer_again<R: Searchable>(edit tx: Tx, kept: repeats.Kept, role: Int) -> Re
   refusal.replay()
 }
 
-// A method and a path, as in "POST /scans", for a signed-in caller who sends a `Body`.
+// ## Naming a call
+// `router.change` has its own rules for keys, so `add_change` has to use `router.writes`. That
+// doesn't take a string, but a route that was checked when the program was built. These two types
+// let a caller of `add_change` write a string all the same.
+
+// A literal such as "POST /scans", for a call that sends a `Body`. The compiler runs `plan` on it.
 pub type Endpoint<Body> { planned: read Planned }
+
+// The checked route. Its type says that the call writes, and that its caller has to sign in.
 pub type Planned = http.Planned<http.Writes, SignedIn<Text>>
 
 pub Endpoint<Body: Input> is FromLiteral<()> {
