@@ -1,8 +1,40 @@
-// The locks that make changes take turns.
+// The locks that make changes take turns. Lock a parcel before any route, so that no two requests
+// wait for each other.
 import server/db { Tx }
+import server/row
 import ./access
 import ./refusals
 import ./routes { Route }
+import ./trips { Barcode, Trip }
+
+// ## Parcels
+
+// Makes requests about one parcel take turns, even if it has no row yet. Returns its latest trip.
+pub fn lock_parcel(edit tx: Tx, barcode: Barcode) -> Trip? {
+  tx.execute("select pg_advisory_xact_lock(hashtextextended(current_schema() || {barcode}, 0))")
+  trips.latest(edit tx, barcode)
+}
+
+// Like `lock_parcel`, for a parcel that has to be in a cage.
+pub fn lock_in_cage(edit tx: Tx, barcode: Barcode) -> Trip {
+  trip = lock_parcel(edit tx, barcode) else fail refusals.error_for(:unknown_parcel)
+  if trip.is_back() { fail refusals.error_for(:unknown_parcel) }
+  trip
+}
+
+// Like `lock_parcel`, for a parcel that has to have had a trip, and a caller that goes by its
+// status. A departure changes `caged` to `left` without the parcel's lock, so this locks a caged
+// parcel's route too.
+pub fn lock_known(edit tx: Tx, barcode: Barcode) -> Trip {
+  trip = lock_parcel(edit tx, barcode) else fail refusals.error_for(:unknown_parcel)
+  if trip.status is not :caged { return trip }
+  _ = lock_route(edit tx, trip.route.value)
+
+  // Read it again, since its truck may have left while this waited for the route.
+  row.required(trips.latest(edit tx, barcode))
+}
+
+// ## Routes
 
 // A change has found that this route's truck is due, and has to start again once it has gone.
 pub data TruckDue { code: Text }

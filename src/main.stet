@@ -29,7 +29,7 @@ import ./scanners
 // that `send_off_if_due` notes when a cage left.
 claim never uses Db.write except [
   depot.update,
-  parcels.lock_parcel,
+  locks.lock_parcel,
   returns.add_return,
   returns.release,
   route_calls.put_route,
@@ -76,7 +76,7 @@ claim before routes.is_due(route, now) inside db.change, db.transaction, departu
 }
 
 // No request gets to a parcel unless its transaction has found that the key, if any, is unused.
-claim before parcels.lock_parcel(_, _) inside db.transaction {
+claim before locks.lock_parcel(_, _) inside db.transaction {
   any db.Tx.claim_key(_, _) returned earlier { earlier is :first | :lapsed }
 }
 

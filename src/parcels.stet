@@ -25,20 +25,6 @@ pub fn add_routes(edit router: http.Router<Text>) {
   })
 }
 
-// Makes requests about one parcel take turns, even if it has no row yet. Call it before locking any
-// route, so that no two requests wait for each other.
-pub fn lock_parcel(edit tx: Tx, barcode: Barcode) -> Trip? {
-  tx.execute("select pg_advisory_xact_lock(hashtextextended(current_schema() || {barcode}, 0))")
-  trips.latest(edit tx, barcode)
-}
-
-// Like `lock_parcel`, for a parcel that has to be in a cage.
-fn lock_in_cage(edit tx: Tx, barcode: Barcode) -> Trip {
-  trip = lock_parcel(edit tx, barcode) else fail refusals.error_for(:unknown_parcel)
-  if trip.is_back() { fail refusals.error_for(:unknown_parcel) }
-  trip
-}
-
 fn is_in_sealed_cage(edit tx: Tx, trip: Trip) -> Bool {
   row.required(tx.one<Bool>("""
     select is_sealed from {access.cages()}
@@ -92,12 +78,12 @@ data Scan is Json { barcode: Barcode, grams: Grams, route: RouteCode }
 fn scan(_: Sorter, edit tx: Tx, new: Scan) -> Directions {
   // A scan never cages a parcel that's held, or one that left and hasn't been checked in.
   claim before cages.Cages.place(_, barcode, parcel, _) {
-    any lock_parcel(_, locked) returned found {
+    any locks.lock_parcel(_, locked) returned found {
       locked == barcode and may_begin(found, parcel.trip)
     }
   }
 
-  latest = lock_parcel(edit tx, new.barcode)
+  latest = locks.lock_parcel(edit tx, new.barcode)
   if latest is some(trip) and not trip.is_back() {
     // Nothing moves, but the parcel's own truck may have left.
     _ = locks.lock_both_routes(edit tx, from: trip.route.value, to: new.route)
@@ -129,7 +115,7 @@ data Move is Json { barcode: Barcode, route: RouteCode }
 
 // Sends a missorted parcel to the right route. If it's there already, it stays in its cage.
 fn move(_: Sorter, edit tx: Tx, wanted: Move) -> Directions {
-  from = lock_in_cage(edit tx, wanted.barcode)
+  from = locks.lock_in_cage(edit tx, wanted.barcode)
   route = locks.lock_both_routes(edit tx, from: from.route.value, to: wanted.route)
   if from.route.value == wanted.route {
     if is_in_sealed_cage(edit tx, from) { fail refusals.error_for(:sealed) }
@@ -145,7 +131,7 @@ data Removal is Json { barcode: Barcode }
 
 // Forgets this trip, so that the parcel can be scanned afresh, as when its true weight won't fit.
 fn take_out(_: Sorter, edit tx: Tx, wanted: Removal) {
-  from = lock_in_cage(edit tx, wanted.barcode)
+  from = locks.lock_in_cage(edit tx, wanted.barcode)
   _ = locks.lock_route(edit tx, from.route.value)
   _ = depot.update(
     edit tx,
@@ -158,7 +144,7 @@ data Correction is Json { barcode: Barcode, grams: Grams }
 
 // Puts a misread weight right, and leaves the parcel in its cage.
 fn correct(_: Sorter, edit tx: Tx, wanted: Correction) -> Directions {
-  trip = lock_in_cage(edit tx, wanted.barcode)
+  trip = locks.lock_in_cage(edit tx, wanted.barcode)
   _ = locks.lock_route(edit tx, trip.route.value)
   depot.update(edit tx, Chosen { named: trip.cage_id() }, loaded => {
     loaded.named.reweigh(wanted.barcode, wanted.grams)

@@ -3,12 +3,10 @@ import json { Json }
 import sql { Row }
 import server/db { Page, Tx }
 import server/http
-import server/row
 import server/verbs { Verbs }
 import ./access { Sorter, Supervisor }
 import ./lists { Paging }
 import ./locks
-import ./parcels
 import ./refusals
 import ./retries
 import ./trips { Barcode, Reason, Trip, View }
@@ -22,23 +20,17 @@ pub fn add_routes(edit router: http.Router<Text>) {
   retries.add_change(edit router, "POST /releases", release)
 }
 
-// Locks the parcel, and its route too if its truck might be due.
-fn lock_known(edit tx: Tx, barcode: Barcode) -> Trip {
-  trip = parcels.lock_parcel(edit tx, barcode) else fail refusals.error_for(:unknown_parcel)
-  if trip.status is not :caged { return trip }
-  _ = locks.lock_route(edit tx, trip.route.value)
-  row.required(trips.latest(edit tx, barcode))
-}
-
 data CheckIn is Json { barcode: Barcode, reason: Reason }
 
 fn check_in(_: Sorter, edit tx: Tx, new: CheckIn) -> View {
   // A return is recorded if the parcel's cage was found to have left, and only then.
   claim before add_return(_, ended, reason, _) {
-    lock_known(_, new.barcode) returned ended and ended.status is :left and reason == new.reason
+    locks.lock_known(_, new.barcode) returned ended
+      and ended.status is :left
+      and reason == new.reason
   }
 
-  claim after lock_known(_, _) returned found {
+  claim after locks.lock_known(_, _) returned found {
     fails or found.status is not :left or add_return returned _
   }
 
@@ -48,7 +40,7 @@ fn check_in(_: Sorter, edit tx: Tx, new: CheckIn) -> View {
     }
   }
 
-  trip = lock_known(edit tx, new.barcode)
+  trip = locks.lock_known(edit tx, new.barcode)
   earlier = trips.returns_of(edit tx, new.barcode).map(past => past.reason)
   match trip.status {
     :caged => fail refusals.error_for(:not_left)
@@ -84,7 +76,7 @@ fn add_return(edit tx: Tx, trip: Trip, reason: Reason, is_held: Bool) {
 data Release is Json { barcode: Barcode }
 
 fn release(_: Supervisor, edit tx: Tx, wanted: Release) -> View {
-  trip = lock_known(edit tx, wanted.barcode)
+  trip = locks.lock_known(edit tx, wanted.barcode)
   if trip.status is :held {
     tx.must_change("""
       update {access.returns()} set is_held = false
