@@ -25,11 +25,14 @@ pub fn add_routes(edit router: http.Router<Text>) {
   })
 }
 
-fn is_in_sealed_cage(edit tx: Tx, trip: Trip) -> Bool {
-  row.required(tx.one<Bool>("""
+// `depot.update` refuses to change a sealed cage. This is for a request that doesn't get that far.
+fn refuse_if_sealed(edit tx: Tx, trip: Trip) {
+  is_sealed = row.required(tx.one<Bool>("""
     select is_sealed from {access.cages()}
     where route = {trip.route} and number = {trip.cage}
     """))
+
+  if is_sealed { fail refusals.error_for(:sealed) }
 }
 
 // Returns the route's newest cage, and its first unused number. Older cages have gone to the dock,
@@ -73,6 +76,11 @@ fn directions_to(trip: Trip, is_new_cage: Bool) -> Directions {
   Directions { trip: id, barcode, grams, route, cage, is_new_cage }
 }
 
+// Reads the trip back after a change, so that the sorter is told what was saved.
+fn directions_as_saved(edit tx: Tx, barcode: Barcode, is_new_cage: Bool) -> Directions {
+  directions_to(row.required(trips.latest(edit tx, barcode)), is_new_cage)
+}
+
 data Scan is Json { barcode: Barcode, grams: Grams, route: RouteCode }
 
 fn scan(_: Sorter, edit tx: Tx, new: Scan) -> Directions {
@@ -85,16 +93,26 @@ fn scan(_: Sorter, edit tx: Tx, new: Scan) -> Directions {
 
   latest = locks.lock_parcel(edit tx, new.barcode)
   if latest is some(trip) and not trip.is_back() {
-    // Nothing moves, but the parcel's own truck may have left.
-    _ = locks.lock_both_routes(edit tx, from: trip.route.value, to: new.route)
-    if is_in_sealed_cage(edit tx, trip) { fail refusals.error_for(:sealed) }
-
-    // Sorters scan twice, and scanners send again when a reply is lost.
-    is_repeat = trip.route.value == new.route and trip.grams == new.grams
-    if not is_repeat { fail refusals.error_for(:already_caged) }
-    return directions_to(trip, is_new_cage: false)
+    answer_second_scan(edit tx, trip, new)
+  } else {
+    begin_trip(edit tx, latest, new)
   }
+}
 
+// Answers a scan of a parcel that's already in a cage, and changes nothing.
+fn answer_second_scan(edit tx: Tx, trip: Trip, new: Scan) -> Directions {
+  // Nothing moves, but the parcel's own truck may have left.
+  _ = locks.lock_both_routes(edit tx, from: trip.route.value, to: new.route)
+  refuse_if_sealed(edit tx, trip)
+
+  // Sorters scan twice, and scanners send again when a reply is lost.
+  is_repeat = trip.route.value == new.route and trip.grams == new.grams
+  if not is_repeat { fail refusals.error_for(:already_caged) }
+  directions_to(trip, is_new_cage: false)
+}
+
+// Cages a parcel that's new, or is back from its `latest` trip.
+fn begin_trip(edit tx: Tx, latest: Trip?, new: Scan) -> Directions {
   route = locks.lock_route(edit tx, new.route)
   if latest?.status == :held { fail refusals.error_for(:held) }
 
@@ -103,7 +121,7 @@ fn scan(_: Sorter, edit tx: Tx, new: Scan) -> Directions {
     loaded.place(new.barcode, parcel, route.caps())
   })
 
-  directions_to(row.required(trips.latest(edit tx, new.barcode)), placed is :in_new_cage)
+  directions_as_saved(edit tx, new.barcode, placed is :in_new_cage)
 }
 
 spec fn may_begin(latest: Trip?, number: Int) -> Bool {
@@ -118,13 +136,13 @@ fn move(_: Sorter, edit tx: Tx, wanted: Move) -> Directions {
   from = locks.lock_in_cage(edit tx, wanted.barcode)
   route = locks.lock_both_routes(edit tx, from: from.route.value, to: wanted.route)
   if from.route.value == wanted.route {
-    if is_in_sealed_cage(edit tx, from) { fail refusals.error_for(:sealed) }
+    refuse_if_sealed(edit tx, from)
     return directions_to(from, is_new_cage: false)
   }
 
   chosen = Chosen { ..cages_to_fill(edit tx, wanted.route), named: from.cage_id() }
   placed = depot.update(edit tx, chosen, loaded => loaded.move(wanted.barcode, route.caps()))
-  directions_to(row.required(trips.latest(edit tx, wanted.barcode)), placed is :in_new_cage)
+  directions_as_saved(edit tx, wanted.barcode, placed is :in_new_cage)
 }
 
 data Removal is Json { barcode: Barcode }
@@ -150,5 +168,5 @@ fn correct(_: Sorter, edit tx: Tx, wanted: Correction) -> Directions {
     loaded.named.reweigh(wanted.barcode, wanted.grams)
   })
 
-  directions_to(row.required(trips.latest(edit tx, wanted.barcode)), is_new_cage: false)
+  directions_as_saved(edit tx, wanted.barcode, is_new_cage: false)
 }
