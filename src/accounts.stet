@@ -69,11 +69,11 @@ fn add_supervisor(_: Admin, edit tx: Tx, new: Hashed) -> Response {
 // A Bool would also take other words, such as 1.
 type TrueOrFalse = Text where it is "true" | "false", "must be true or false"
 
-data Removal { keep_scanners: TrueOrFalse = "false" }
-Removal is http.Query { null_is_none = false }
+data ScannerChoice { keep_scanners: TrueOrFalse = "false" }
+ScannerChoice is http.Query { null_is_none = false }
 
-fn remove_supervisor(admin: Admin, edit tx: Tx, id: Str, removal: Removal) {
-  claim if succeeds and removal.keep_scanners != "true" {
+fn remove_supervisor(admin: Admin, edit tx: Tx, id: Str, choice: ScannerChoice) {
+  claim if succeeds and choice.keep_scanners != "true" {
     scanners.remove_added_by(_, id) returned _
   }
 
@@ -84,5 +84,5 @@ fn remove_supervisor(admin: Admin, edit tx: Tx, id: Str, removal: Removal) {
   }
 
   members.remove_account(edit tx, id, members.as_staff(admin), accounts)
-  if removal.keep_scanners == "false" { scanners.remove_added_by(edit tx, id) }
+  if choice.keep_scanners == "false" { scanners.remove_added_by(edit tx, id) }
 }

@@ -30,7 +30,7 @@ pub data Manifest is Row {
 pub data Load { cage: Cage? = none, parcels: Map<Text, Parcel> = Map(), manifest: Manifest? = none }
 
 // The cages that one change can touch.
-pub data Cages {
+pub data LoadedCages {
   named: Load = Load {},    // The one that's being sealed, or whose parcel is leaving or reweighed.
   current: Load = Load {},  // The route's newest, if any. It's filled unless it's sealed.
   next: Load = Load {},     // The route's next number, for a cage that has to be opened.
@@ -52,7 +52,7 @@ pub fn Load.is_valid(self) -> Bool {
 
 fn Load.is_unused(self) -> Bool { @cage is none and @parcels.is_empty() and @manifest is none }
 
-fn Cages.holds(self, barcode: Str) -> Bool {
+fn LoadedCages.holds(self, barcode: Str) -> Bool {
   @named.holds(barcode) or @current.holds(barcode) or @next.holds(barcode)
 }
 
@@ -101,7 +101,7 @@ spec fn is_added(smaller: Load, larger: Load, barcode: Str, parcel: Parcel) -> B
 // ## Changes
 
 // Puts a parcel in the current cage, or else in a new one that has the route's caps.
-pub fn Cages.place(edit self, barcode: Str, parcel: Parcel, caps: Caps) -> Placed {
+pub fn LoadedCages.place(edit self, barcode: Str, parcel: Parcel, caps: Caps) -> Placed {
   require @next.is_unused()
 
   // The parcel is added to the cage that the result names, and nothing else changes.
@@ -151,7 +151,7 @@ pub fn Load.take_out(edit self, barcode: Str) -> Parcel {
 
 // Takes a parcel out of the named cage, and places it as a scan would. If that's refused, the
 // parcel is in no cage, so the value mustn't be saved.
-pub fn Cages.move(edit self, barcode: Str, caps: Caps) -> Placed {
+pub fn LoadedCages.move(edit self, barcode: Str, caps: Caps) -> Placed {
   require @next.is_unused()
 
   // The parcel arrives at the weight that it had, and no other parcel is lost or moved.

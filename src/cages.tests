@@ -8,7 +8,7 @@ fn load_of(weights: [Grams]) -> Load {
 }
 
 fn place_beside(weights: [Grams], grams: Grams) -> Placed {
-  var cages = Cages { current: load_of(weights) }
+  var cages = LoadedCages { current: load_of(weights) }
   cages.place("new", Parcel { grams }, caps)
 }
 
@@ -23,9 +23,9 @@ test "a cage fills exactly to its count cap" {
 }
 
 test "a route's first parcel opens a cage" {
-  var cages = Cages {}
+  var cages = LoadedCages {}
   expect cages.place("p0", Parcel { grams: 1_000 }, caps) == :in_new_cage
-  expect cages == Cages { next: load_of([1_000]) }
+  expect cages == LoadedCages { next: load_of([1_000]) }
 }
 
 test "a parcel that no cage could take is refused" {
@@ -33,12 +33,12 @@ test "a parcel that no cage could take is refused" {
 }
 
 test "a parcel isn't placed twice" {
-  var cages = Cages { current: load_of([1, 1, 1]) }
+  var cages = LoadedCages { current: load_of([1, 1, 1]) }
   expect cages.place("p0", Parcel { grams: 1 }, caps) fails Refusal.already_caged
 }
 
 test "a sealed cage takes no more, and keeps its first manifest" {
-  var cages = Cages { current: load_of([200, 300]) }
+  var cages = LoadedCages { current: load_of([200, 300]) }
   cages.current.seal(Moment.epoch(), :supervisor)
   cages.current.seal(Moment.epoch() + 1h, :supervisor)
   expect cages.place("new", Parcel { grams: 1 }, caps) == :in_new_cage
@@ -59,7 +59,7 @@ test "a parcel comes out of an open cage, and not a sealed one" {
 }
 
 test "a parcel that a sealed cage lists is placed again only if that cage has left" {
-  var cages = Cages { current: load_of([200]) }
+  var cages = LoadedCages { current: load_of([200]) }
   again = Parcel { grams: 250, trip: 2 }
   cages.current.seal(Moment.epoch(), :supervisor)
   expect cages.place("p0", again, caps) fails Refusal.already_caged

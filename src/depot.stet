@@ -3,27 +3,27 @@
 import sql { Row }
 import server/db { Tx }
 import server/db_group
-import ./cages { Cages, Load }
+import ./cages { LoadedCages, Load }
 import ./refusals { Refusal }
 
 // Each route numbers its cages from 1.
 pub data CageId is Row { route: Text, number: Int }
 
-// Which cage to load into each field of a `Cages`.
+// Which cage to load into each field of a `LoadedCages`.
 pub data Chosen { named: CageId? = none, current: CageId? = none, next: CageId? = none }
 
 // Locks the chosen cages, loads them with their parcels, and saves what `change` does to them.
 pub fn update<T: Owned>(
   edit tx: Tx,
   chosen: Chosen,
-  change: pure fn(edit Cages) -> T fails Refusal,
+  change: pure fn(edit LoadedCages) -> T fails Refusal,
 ) -> T {
   proved require fills_newest(chosen)
   claim if succeeds { keep_rules returned _ }
 
   (outcome, _) = db_group.update_several(
     edit tx,
-    Cages {},
+    LoadedCages {},
     (loaded, groups) => {
       add_group(edit groups, chosen.named, edit loaded.named)
       add_group(edit groups, chosen.current, edit loaded.current)
@@ -51,7 +51,10 @@ fn declare_tables(edit load: Load, edit tables: db_group.Tables) {
 
 // ## The rules
 
-fn keep_rules<T: Owned>(edit loaded: Cages, change: pure fn(edit Cages) -> T fails Refusal) -> T {
+fn keep_rules<T: Owned>(
+  edit loaded: LoadedCages,
+  change: pure fn(edit LoadedCages) -> T fails Refusal,
+) -> T {
   claim if succeeds { keeps_cage_rules(old loaded.named, loaded.named) }
   claim if succeeds { keeps_cage_rules(old loaded.current, loaded.current) }
   claim if succeeds { keeps_cage_rules(old loaded.next, loaded.next) }
@@ -76,7 +79,7 @@ fn keep_rules<T: Owned>(edit loaded: Cages, change: pure fn(edit Cages) -> T fai
   }
 
   // A new field won't compile until it's listed here. Give it the claims above.
-  Cages { named: _, current: _, next: _ } = loaded
+  LoadedCages { named: _, current: _, next: _ } = loaded
   change(edit loaded)
 }
 
@@ -133,7 +136,7 @@ spec fn gains(was: Load, now: Load, barcode: Str) -> Bool {
   now.parcels.has(barcode) and not was.parcels.has(barcode)
 }
 
-spec fn places_of(loaded: Cages, barcode: Str) -> Int {
+spec fn places_of(loaded: LoadedCages, barcode: Str) -> Int {
   count_in(loaded.named, barcode)
     + count_in(loaded.current, barcode)
     + count_in(loaded.next, barcode)

@@ -56,10 +56,15 @@ fn summary_of(edit tx: Tx, route: RouteCode, number: Int) -> Summary {
     else fail refusals.error_for(:unknown_cage)
 }
 
-type Status = open | sealed
-data Filter is http.Query { status: Status? = none }
+type CageStatus = open | sealed
+data CageFilter is http.Query { status: CageStatus? = none }
 
-fn list_cages(_: Supervisor, route: RouteCode, filter: Filter, paging: Paging) -> Page<Summary> {
+fn list_cages(
+  _: Supervisor,
+  route: RouteCode,
+  filter: CageFilter,
+  paging: Paging,
+) -> Page<Summary> {
   var rows = summaries(route)
   if filter.status is some(status) {
     rows = rows.where(match status {

@@ -85,7 +85,7 @@ data Scan is Json { barcode: Barcode, grams: Grams, route: RouteCode }
 
 fn scan(_: Sorter, edit tx: Tx, new: Scan) -> Directions {
   // A scan never cages a parcel that's held, or one that left and hasn't been checked in.
-  claim before cages.Cages.place(_, barcode, parcel, _) {
+  claim before cages.LoadedCages.place(_, barcode, parcel, _) {
     any locks.lock_parcel(_, locked) returned found {
       locked == barcode and may_begin(found, parcel.trip)
     }

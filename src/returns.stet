@@ -88,10 +88,10 @@ fn release(_: Supervisor, edit tx: Tx, wanted: Release) -> View {
 }
 
 type BackStatus = returned | held
-data Filter is http.Query { status: BackStatus? = none }
+data BackFilter is http.Query { status: BackStatus? = none }
 data Back is Row { barcode: Text, returned_at: Moment, is_held: Bool }
 
-fn list_returns(_: Supervisor, edit tx: Tx, filter: Filter, paging: Paging) -> Page<View> {
+fn list_returns(_: Supervisor, edit tx: Tx, filter: BackFilter, paging: Paging) -> Page<View> {
   var rows: sql.Rows<Back> = """
     select barcode collate "C" as barcode, returned_at, is_held from {access.returns()} where is_back
     """
