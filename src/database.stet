@@ -34,7 +34,7 @@ pub Migrations is db.Schema {
         """,
     ),
     db_group.create_table,
-    // A parcel has one row, which names one cage. So it can't be in two, whoever writes it.
+    // Later steps add to both tables, and `add_parcel_trip` gives a parcel a row for each trip.
     db.step(
       "create_cage_and_parcel",
       """
@@ -81,9 +81,9 @@ pub Migrations is db.Schema {
           added_at timestamptz not null default now())
         """,
     ),
-    // The rest keep a sealed cage as it is, whoever writes to it. This one isn't a `db_rules` rule,
-    // since one that reads another table makes a scan a quarter slower, or worse. `for share` makes
-    // it wait for a seal that hasn't been committed yet.
+    // This keeps a sealed cage's parcels as they are, whoever writes to them. It isn't a `db_rules`
+    // rule, since one that reads another table makes a scan a quarter slower, or worse. `for share`
+    // makes it wait for a seal that hasn't been committed yet.
     db.step(
       "keep_sealed_parcels",
       """

@@ -1,5 +1,6 @@
-// Every write to a cage or a parcel goes through `update`, so the rules that it claims are proved
-// for every change in the program, including those that are added later.
+// Whatever opens a cage, changes what it holds or seals it goes through `update`, so the rules that
+// it claims are proved for all such changes, including those that are added later. The one write to
+// a cage that doesn't is a departure's, which sets `left_at` itself, in src/departures.stet.
 import sql { Row }
 import server/db { Tx }
 import server/db_group

@@ -1,4 +1,5 @@
-// Every way in which the depot turns down a request that was well formed and signed in.
+// All of the depot's own refusals. The server library makes the rest, such as those for a bad body,
+// a missing sign-in or a reused key.
 import error
 
 pub table Refusal  | status: u16 | code: Literal      | sentence: Literal {
