@@ -30,7 +30,7 @@ Parcels:
 - A scan to a route that doesn't exist gets `unknown_route`, even if the parcel is held.
 
 Departures:
-- A route has one departure a day, at the same local time, and it seals all of the route's open cages.
+- A route's departure time is a local time in its zone, and each departure seals all of the route's open cages.
 - A route's new departure time applies to the cages that are already open. If that time has passed today, they wait for tomorrow.
 - A cage that's sealed by its departure shows that time on its manifest, even if the service was down then.
 - If the clocks show the departure time twice, the truck leaves at the first. If they skip it, it leaves as much later as they jumped.
